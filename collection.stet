@@ -1,0 +1,95 @@
+// The items to search among, and how far apart they are. An item is known by its position, from 0.
+
+// A copy shares the numbers, so many searches can use one collection.
+pub type Collection { pub readonly size: Size, layout: Frozen<Layout> }
+
+// Each case holds its rows one after another.
+type Layout = points(width: Size, values: List<F64>) | distances(List<F64>)
+
+// Says why a collection was refused. Each number is the position of the row at fault.
+pub type BadCollection =
+  | empty
+  | wrong_length(Int)
+  | not_finite(Int)
+  | negative_distance(Int)
+  | not_zero_from_itself(Int)
+
+pub BadCollection is Shown {
+  fn text(self) -> Text {
+    match self {
+      :empty => "the collection has no numbers in it"
+      :wrong_length(row) => "row {row} has the wrong length"
+      :not_finite(row) => "row {row} has a number that isn't finite"
+      :negative_distance(row) => "row {row} has a negative distance"
+      :not_zero_from_itself(row) => "row {row} doesn't put its item at distance 0 from itself"
+    }
+  }
+}
+
+// Makes a collection from a row of numbers for each item, such as measurements or an embedding.
+// Items are compared by straight-line distance, so scale each column by how much people notice it.
+pub fn Collection.from_features(rows: [List<F64>]) -> Collection fails BadCollection {
+  claim if succeeds { result.size == rows.size }
+
+  first = rows.first() else fail :empty
+  var values = flattened(rows, first.size)
+
+  // Only the ratios of distances matter. Bringing the numbers below 1 keeps their squares from
+  // overflowing or vanishing, and doing it by a power of two changes no ratio.
+  var largest = 0.0
+  for value in values { largest = max(largest, value.abs()) }
+  (_, exponent) = largest.frexp()
+  for edit value in values { value = value.ldexp(-exponent) }
+
+  Collection { size: rows.size, layout: Frozen.of(Layout.points(first.size, values)) }
+}
+
+// Makes a collection from a square table, in which rows[a][b] is how far b seems from a to someone
+// who wants a. It needn't be symmetric.
+pub fn Collection.from_distances(rows: [List<F64>]) -> Collection fails BadCollection {
+  claim if succeeds { result.size == rows.size }
+
+  values = flattened(rows, rows.size)
+  for item, row in rows {
+    if row.any(distance => distance < 0.0) { fail :negative_distance(item) }
+
+    // This catches a table of similarities, which would lead the search away from the item.
+    if row[item] != 0.0 { fail :not_zero_from_itself(item) }
+  }
+
+  Collection { size: rows.size, layout: Frozen.of(Layout.distances(values)) }
+}
+
+fn flattened(rows: [List<F64>], width: Size) -> List<F64> fails BadCollection {
+  var values = List<F64>()
+  for item, row in rows {
+    if row.size != width { fail :wrong_length(item) }
+    if row.any(value => not value.is_finite()) { fail :not_finite(item) }
+    values.extend(row)
+  }
+
+  if values.is_empty() { fail :empty }
+  values
+}
+
+pub fn Collection.has(self, item: Int) -> Bool { 0 <= item < @size }
+
+// Returns how far one item is from the one that's wanted, in a unit of the collection's own.
+pub fn Collection.distance(self, wanted: Int, shown: Int) -> F64 {
+  require @has(wanted), @has(shown)
+
+  match @layout {
+    :distances(values) => values[wanted * @size + shown]
+    :points(width, values) => {
+      straight_line(values[wanted * width..][..width], values[shown * width..][..width])
+    }
+  }
+}
+
+fn straight_line(from: [F64], to: [F64]) -> F64 {
+  require from.size == to.size
+
+  var squares = 0.0
+  for i in 0..from.size { squares += (from[i] - to[i]) * (from[i] - to[i]) }
+  squares.sqrt()
+}
