@@ -4,6 +4,79 @@
 pub module
 
 import ./collection
+import ./evidence { Evidence }
+import ./person
+
+pub type Sharpness = person.Sharpness
+
+pub type SlipRate = person.SlipRate
 
 pub type Collection = collection.Collection
 pub type BadCollection = collection.BadCollection
+pub type Person = person.Person
+
+pub data Options { person: Person = Person {} }
+
+pub type Answer = picked(panel: List<Int>, closest: Int)
+
+// Says why an answer was refused. Each number is the item at fault.
+pub type BadAnswer = no_such_item(Int) | shown_twice(Int) | not_on_panel(Int)
+
+pub BadAnswer is Shown {
+  fn text(self) -> Text {
+    match self {
+      :no_such_item(item) => "the collection has no item {item}"
+      :shown_twice(item) => "item {item} is on the panel twice"
+      :not_on_panel(item) => "item {item} isn't on the panel"
+    }
+  }
+}
+
+pub data Favorite { item: Int, probability: F64 }
+
+// One person's search for one item.
+pub type Search {
+  pub readonly collection: Collection,
+  pub readonly options: Options,
+
+  // The answers so far, oldest first.
+  pub readonly answers: List<Answer>,
+  evidence: List<Evidence>,
+}
+  claim @evidence.size == @collection.size
+
+// Starts a search in which every item is equally likely.
+pub fn Search.new(collection: Collection, options: Options = Options {}) -> Search {
+  Search { collection, options, answers: [], evidence: List.filled(collection.size, Evidence {}) }
+}
+
+// Records which item of a panel is closest to the one that's wanted. `closest` is the item itself,
+// and not its place on the panel.
+pub fn Search.pick(edit self, panel: [Int], closest: Int) fails BadAnswer {
+  check_panel(@collection, panel)
+  if not panel.has(closest) { fail :not_on_panel(closest) }
+
+  news = evidence.of_pick(@collection, @options.person, panel, closest)
+  for item in 0..@evidence.size { @evidence[item] = @evidence[item].plus(news[item]) }
+  @answers.push(:picked(panel, closest))
+}
+
+fn check_panel(collection: Collection, panel: [Int]) fails BadAnswer {
+  for place, item in panel {
+    if not collection.has(item) { fail :no_such_item(item) }
+    if panel[..place].has(item) { fail :shown_twice(item) }
+  }
+}
+
+// Returns the probability that each item is the one that's wanted, in the collection's order.
+pub fn Search.probabilities(self) -> List<F64> {
+  evidence.probabilities(@evidence, List.filled_by(@collection.size, item => item))
+}
+
+// Returns the likeliest items, best first. Of items that tie, the earlier one comes first.
+pub fn Search.favorites(self, count: Size) -> List<Favorite> {
+  probabilities = @probabilities()
+  var items = List.filled_by(@collection.size, item => item)
+  items.sort_by_int(item => @evidence[item].surprise)
+  items.first_items(count).map(item => Favorite { item, probability: probabilities[item] })
+}

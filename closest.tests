@@ -1,0 +1,49 @@
+import ./helpers { are_near }
+
+// Makes a collection of items at these positions on a line.
+fn line(positions: [F64]) -> Collection { Collection.from_features(positions.map(x => [x])) }
+
+fn ruler(size: Size) -> Collection { line(List.filled_by(size, item => F64(item))) }
+
+fn favorite_items(search: Search, count: Size) -> List<Int> {
+  search.favorites(count).map(favorite => favorite.item)
+}
+
+test "every item starts out equally likely" {
+  search = Search(ruler(4))
+  expect search.probabilities() == [0.25, 0.25, 0.25, 0.25]
+  expect favorite_items(search, 9) == [0, 1, 2, 3] and search.favorites(0).is_empty()
+}
+
+test "a pick updates the probabilities by Bayes' rule" {
+  options = Options { person: Person { slip_rate: 0.2, sharpness: 2 } }
+  var search = Search(line([9.0, 3.0, 0.0]), options)
+  search.pick([0, 2], closest: 2)
+
+  // People who want each item would make that pick with chances of 0.1, 0.74 and 0.9.
+  expect are_near(search.probabilities(), [0.1 / 1.74, 0.74 / 1.74, 0.9 / 1.74], 1e-7)
+  expect favorite_items(search, 2) == [2, 1]
+  expect search.favorites(1)[0].probability == search.probabilities()[2]
+}
+
+test "a bad pick is refused, and changes nothing" {
+  var search = Search(ruler(3))
+  expect search.pick([0, 3], closest: 0) fails :no_such_item(3)
+  expect search.pick([-1, 0], closest: 0) fails :no_such_item(-1)
+  expect search.pick([1, 0, 1], closest: 0) fails :shown_twice(1)
+  expect search.pick([0, 1], closest: 2) fails :not_on_panel(2)
+  expect search.pick([], closest: 0) fails :not_on_panel(0)
+  expect search == Search(ruler(3))
+}
+
+test "an item survives any number of wrong picks, and can win back the lead" {
+  var search = Search(ruler(2), Options { person: Person { slip_rate: each(0.1, 1e-100) } })
+  for _ in 0..500 { search.pick([0, 1], closest: 0) }
+  expect search.probabilities()[1] > 0.0
+
+  for _ in 0..500 { search.pick([0, 1], closest: 1) }
+  expect search.probabilities() == [0.5, 0.5]
+
+  search.pick([0, 1], closest: 1)
+  expect favorite_items(search, 1) == [1]
+}
