@@ -17,7 +17,7 @@ pub type Person = person.Person
 
 pub data Options { person: Person = Person {} }
 
-pub type Answer = picked(panel: List<Int>, closest: Int)
+pub type Answer = picked(panel: List<Int>, closest: Int) | rejected(List<Int>)
 
 // Says why an answer was refused. Each number is the item at fault.
 pub type BadAnswer = no_such_item(Int) | shown_twice(Int) | not_on_panel(Int)
@@ -51,7 +51,8 @@ pub fn Search.new(collection: Collection, options: Options = Options {}) -> Sear
 }
 
 // Records which item of a panel is closest to the one that's wanted. `closest` is the item itself,
-// and not its place on the panel.
+// and not its place on the panel. The panel may hold items that have been rejected since it was
+// shown, and they stay rejected.
 pub fn Search.pick(edit self, panel: [Int], closest: Int) fails BadAnswer {
   check_panel(@collection, panel)
   if not panel.has(closest) { fail :not_on_panel(closest) }
@@ -68,15 +69,35 @@ fn check_panel(collection: Collection, panel: [Int]) fails BadAnswer {
   }
 }
 
-// Returns the probability that each item is the one that's wanted, in the collection's order.
-pub fn Search.probabilities(self) -> List<F64> {
-  evidence.probabilities(@evidence, List.filled_by(@collection.size, item => item))
+// Rules these items out. However many there are, it counts as one answer.
+pub fn Search.reject(edit self, items: [Int]) fails BadAnswer {
+  for item in items {
+    if not @collection.has(item) { fail :no_such_item(item) }
+  }
+
+  @answers.push(:rejected(items))
 }
+
+// Returns the items that haven't been rejected, in the collection's order.
+pub fn Search.remaining(self) -> List<Int> {
+  var is_rejected = List.filled(@collection.size, false)
+  for answer in @answers {
+    if answer is :rejected(items) {
+      for item in items { is_rejected[item] = true }
+    }
+  }
+
+  List.filled_by(@collection.size, item => item).filter(item => not is_rejected[item])
+}
+
+// Returns the probability that each item is the one that's wanted, in the collection's order. It's
+// 0 for a rejected item, and for no other.
+pub fn Search.probabilities(self) -> List<F64> { evidence.probabilities(@evidence, @remaining()) }
 
 // Returns the likeliest items, best first. Of items that tie, the earlier one comes first.
 pub fn Search.favorites(self, count: Size) -> List<Favorite> {
   probabilities = @probabilities()
-  var items = List.filled_by(@collection.size, item => item)
+  var items = @remaining()
   items.sort_by_int(item => @evidence[item].surprise)
   items.first_items(count).map(item => Favorite { item, probability: probabilities[item] })
 }

@@ -47,3 +47,32 @@ test "an item survives any number of wrong picks, and can win back the lead" {
   search.pick([0, 1], closest: 1)
   expect favorite_items(search, 1) == [1]
 }
+
+test "a rejected item's probability goes to the others" {
+  var search = Search(ruler(4))
+  search.reject([2, 0, 2])
+  search.reject([0])
+  expect search.probabilities() == [0.0, 0.5, 0.0, 0.5]
+  expect search.remaining() == [1, 3] and favorite_items(search, 4) == [1, 3]
+}
+
+test "picking a rejected item favors its neighbors, and doesn't bring it back" {
+  var search = Search(ruler(5))
+  search.reject([4])
+  for _ in 0..500 { search.pick([0, 4], closest: 4) }
+  expect favorite_items(search, 5) == [3, 2, 1, 0]
+  expect search.probabilities()[4] == 0.0 and search.probabilities()[3].is_near(1.0, 1e-12)
+}
+
+test "a bad rejection is refused, and changes nothing" {
+  var search = Search(ruler(3))
+  expect search.reject([0, 3]) fails :no_such_item(3)
+  expect search.reject([-1]) fails :no_such_item(-1)
+  expect search == Search(ruler(3))
+}
+
+test "every item can be rejected" {
+  var search = Search(ruler(2))
+  search.reject([0, 1])
+  expect search.probabilities() == [0.0, 0.0] and search.favorites(1).is_empty()
+}
