@@ -78,6 +78,17 @@ pub fn Search.reject(edit self, items: [Int]) fails BadAnswer {
   @answers.push(:rejected(items))
 }
 
+// Takes back the latest answer and returns it, or returns none if there are no answers.
+pub fn Search.undo(edit self) -> Answer? {
+  answer = try @answers.pop()
+  if answer is :picked(panel, closest) {
+    news = evidence.of_pick(@collection, @options.person, panel, closest)
+    for item in 0..@evidence.size { @evidence[item] = @evidence[item].minus(news[item]) }
+  }
+
+  answer
+}
+
 // Returns the items that haven't been rejected, in the collection's order.
 pub fn Search.remaining(self) -> List<Int> {
   var is_rejected = List.filled(@collection.size, false)

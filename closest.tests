@@ -76,3 +76,19 @@ test "every item can be rejected" {
   search.reject([0, 1])
   expect search.probabilities() == [0.0, 0.0] and search.favorites(1).is_empty()
 }
+
+test "undo takes back answers, latest first" {
+  var search = Search(ruler(4))
+  search.pick([0, 3], closest: 3)
+  search.reject([1])
+  earlier = copy search
+  search.reject([1, 2])
+
+  // Item 1 was rejected twice, so it stays out.
+  expect search.undo() == :rejected([1, 2])
+  expect search == earlier and search.remaining() == [0, 2, 3]
+  expect search.undo() == :rejected([1])
+  expect search.undo() == :picked([0, 3], 3)
+  expect search.undo() is none
+  expect search == Search(ruler(4))
+}

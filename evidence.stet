@@ -1,7 +1,7 @@
 // What the picks so far say about each item.
 //
-// It's kept as whole numbers that are added up, and not as floats that are multiplied. So the order
-// of the picks doesn't matter, and an item that falls far behind can still catch up.
+// It's kept as whole numbers that are added up, and not as floats that are multiplied. So a pick
+// can be taken back exactly, and an item that falls far behind can still catch up.
 
 import ./collection { Collection }
 import ./person { Person }
@@ -16,6 +16,10 @@ pub data Evidence {
 
 pub fn Evidence.plus(self, other: Evidence) -> Evidence {
   Evidence { surprise: @surprise + other.surprise }
+}
+
+pub fn Evidence.minus(self, other: Evidence) -> Evidence {
+  Evidence { surprise: @surprise - other.surprise }
 }
 
 // Returns what one pick says about each item in the collection.

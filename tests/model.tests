@@ -1,0 +1,79 @@
+// Compares a search with a slow, plain model that's worked out afresh from the answers.
+
+import closest { Answer, Collection, Options, Person, Search }
+import ../helpers { are_near }
+
+// Items 1 and 2 are twins, and 0 and 3 are equally far from them.
+const positions = [0.0, 2.0, 2.0, 4.0, 5.0, 11.0]
+const slip_rate = 0.15
+const sharpness = 3
+
+type Item = Int where 0 <= it < 6
+type Step = pick(closest: Item, others: List<Item>) | reject(Item) | undo
+
+// Returns the chance that someone who wants one item picks another from a panel.
+fn chance(wanted: Int, panel: [Int], picked: Int) -> F64 {
+  // The tiny distance stands in for 0, whose appeal would be infinite.
+  appeals = panel.map(shown => {
+    ((positions[wanted] - positions[shown]).abs() + 1e-30).pow(-F64(sharpness))
+  })
+
+  appeal = appeals[panel.find(picked) else panic("the pick is on the panel")]
+  slip_rate / F64(panel.size) + (1.0 - slip_rate) * appeal / appeals.sum()
+}
+
+fn likelihood(wanted: Int, answers: [Answer]) -> F64 {
+  var product = 1.0
+  for answer in answers {
+    product *= match answer {
+      :picked(panel, picked) => chance(wanted, panel, picked)
+      :rejected(items) => if items.has(wanted) { 0.0 } else { 1.0 }
+    }
+  }
+
+  product
+}
+
+fn posterior(answers: [Answer]) -> List<F64> {
+  likelihoods = List.filled_by(positions.size, item => likelihood(item, answers))
+  likelihoods.map(each => if each == 0.0 { 0.0 } else { each / likelihoods.sum() })
+}
+
+fn expect_favorites(search: Search, expected: [F64]) {
+  favorites = search.favorites(positions.size)
+  expect favorites.map(favorite => favorite.item).sorted() == search.remaining()
+  expect favorites.map(favorite => -favorite.probability).is_sorted()
+  expect favorites.all(favorite => favorite.probability.is_near(expected[favorite.item], 1e-6))
+}
+
+test "a search agrees with the model after any answers" (steps: List<Step>) {
+  collection = Collection.from_features(positions.map(x => [x]))
+  var search = Search(collection, Options { person: Person { slip_rate, sharpness } })
+  var answers = List<Answer>(), earlier = List<Search>()
+  for step in steps {
+    match step {
+      :pick(picked, others) => {
+        var panel = Set.of(others.map(item => Int(item))).keys()
+        panel.push_unique(picked)
+        earlier.push(search)
+        search.pick(panel, picked)
+        answers.push(:picked(panel, picked))
+      }
+      :reject(item) => {
+        earlier.push(search)
+        search.reject([Int(item)])
+        answers.push(:rejected([Int(item)]))
+      }
+      :undo => {
+        expect search.undo() == answers.pop()
+        if earlier.pop() is some(before) { expect search == before }
+      }
+    }
+
+    expected = posterior(answers)
+    expect search.answers == answers
+    expect are_near(search.probabilities(), expected, 1e-6)
+    expect search.probabilities().map(p => p > 0.0) == expected.map(p => p > 0.0)
+    expect_favorites(search, expected)
+  }
+}
