@@ -5,6 +5,7 @@ pub module
 
 import ./collection
 import ./evidence { Evidence }
+import ./information { Forecast }
 import ./person
 
 pub type Sharpness = person.Sharpness
@@ -13,6 +14,7 @@ pub type SlipRate = person.SlipRate
 
 pub type Collection = collection.Collection
 pub type BadCollection = collection.BadCollection
+pub type Bits = information.Bits
 pub type Person = person.Person
 
 pub data Options { person: Person = Person {} }
@@ -111,4 +113,21 @@ pub fn Search.favorites(self, count: Size) -> List<Favorite> {
   var items = @remaining()
   items.sort_by_int(item => @evidence[item].surprise)
   items.first_items(count).map(item => Favorite { item, probability: probabilities[item] })
+}
+
+// Returns how much the answer to a panel of your own would be expected to tell the search.
+pub fn Search.expected_information(self, panel: [Int]) -> Bits fails BadAnswer {
+  check_panel(@collection, panel)
+  @information(panel, @probabilities())
+}
+
+fn Search.information(self, panel: [Int], probabilities: [F64]) -> Bits {
+  var forecast = Forecast(panel.size), chances = List.filled(panel.size, 0.0)
+  for wanted, probability in probabilities {
+    if probability == 0.0 { continue }
+    @options.person.fill_chances(edit chances, @collection, panel, wanted)
+    forecast.add(probability, chances)
+  }
+
+  forecast.information()
 }

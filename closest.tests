@@ -92,3 +92,10 @@ test "undo takes back answers, latest first" {
   expect search.undo() is none
   expect search == Search(ruler(4))
 }
+
+test "a panel that divides the items evenly tells the most" {
+  search = Search(ruler(8))
+  expect search.expected_information([1, 6]) > search.expected_information([0, 2])
+  expect search.expected_information([3]).is_near(0.0, 1e-12)
+  expect search.expected_information([3, 3]) fails :shown_twice(3)
+}

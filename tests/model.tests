@@ -39,6 +39,23 @@ fn posterior(answers: [Answer]) -> List<F64> {
   likelihoods.map(each => if each == 0.0 { 0.0 } else { each / likelihoods.sum() })
 }
 
+fn uncertainty(answers: [Answer]) -> F64 {
+  posterior(answers).map(p => if p == 0.0 { 0.0 } else { -p * p.log2() }).sum()
+}
+
+// Returns how much less uncertain we'd be after the answer to a panel, on average.
+fn expected_gain(answers: [Answer], panel: [Int]) -> F64 {
+  var gain = uncertainty(answers)
+  for picked in panel {
+    uncertainty_after = uncertainty(answers + [Answer.picked(panel, picked)])
+    for wanted, probability in posterior(answers) {
+      gain -= probability * chance(wanted, panel, picked) * uncertainty_after
+    }
+  }
+
+  gain
+}
+
 fn expect_favorites(search: Search, expected: [F64]) {
   favorites = search.favorites(positions.size)
   expect favorites.map(favorite => favorite.item).sorted() == search.remaining()
@@ -55,6 +72,7 @@ test "a search agrees with the model after any answers" (steps: List<Step>) {
       :pick(picked, others) => {
         var panel = Set.of(others.map(item => Int(item))).keys()
         panel.push_unique(picked)
+        expect search.expected_information(panel).is_near(expected_gain(answers, panel), 1e-5)
         earlier.push(search)
         search.pick(panel, picked)
         answers.push(:picked(panel, picked))
