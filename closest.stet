@@ -3,7 +3,9 @@
 
 pub module
 
+import random
 import ./collection
+import ./drafts
 import ./evidence { Evidence }
 import ./information { Forecast }
 import ./person
@@ -17,7 +19,19 @@ pub type BadCollection = collection.BadCollection
 pub type Bits = information.Bits
 pub type Person = person.Person
 
-pub data Options { person: Person = Person {} }
+pub type PanelSize = Size where it >= 2
+pub type DraftCount = Size where it >= 1
+
+pub data Options {
+  panel_size: PanelSize = 4,
+  person: Person = Person {},
+
+  // How many panels are drafted each time. Each one that's different costs a pass over the items.
+  drafts: DraftCount = 6,
+
+  // The same seed and the same answers lead to the same panels.
+  seed: Int = 0,
+}
 
 pub type Answer = picked(panel: List<Int>, closest: Int) | rejected(List<Int>)
 
@@ -33,6 +47,9 @@ pub BadAnswer is Shown {
     }
   }
 }
+
+// Items to show together, and how much the answer is expected to tell the search.
+pub data Panel { items: List<Int>, information: Bits }
 
 pub data Favorite { item: Int, probability: F64 }
 
@@ -113,6 +130,30 @@ pub fn Search.favorites(self, count: Size) -> List<Favorite> {
   var items = @remaining()
   items.sort_by_int(item => @evidence[item].surprise)
   items.first_items(count).map(item => Favorite { item, probability: probabilities[item] })
+}
+
+// Returns the panel to show next, or none if every item has been rejected. It's only smaller than
+// `panel_size` if fewer items remain. Asking again gives the same panel, until the answers change.
+pub fn Search.next_panel(self) -> Panel? { @considered_panels().max_by(panel => panel.information) }
+
+// Returns the panels that `next_panel` chooses among.
+pub fn Search.considered_panels(self) -> List<Panel> {
+  remaining = @remaining()
+  if remaining.is_empty() { return [] }
+
+  probabilities = @probabilities()
+  var rng = random.stream(@options.seed, @answers.size)
+  proposed = drafts.propose(
+    @collection,
+    @options.person,
+    remaining,
+    probabilities,
+    @options.panel_size,
+    @options.drafts,
+    edit rng,
+  )
+
+  proposed.map(items => Panel { items, information: @information(items, probabilities) })
 }
 
 // Returns how much the answer to a panel of your own would be expected to tell the search.

@@ -99,3 +99,55 @@ test "a panel that divides the items evenly tells the most" {
   expect search.expected_information([3]).is_near(0.0, 1e-12)
   expect search.expected_information([3, 3]) fails :shown_twice(3)
 }
+
+fn next_items(search: Search) -> List<Int> { search.next_panel()?.items else [] }
+
+test "a panel takes one item from each cluster" {
+  clusters = line(List.filled_by(1000, item => F64(item / 250 * 10_000 + item)))
+  search = Search(clusters, Options { seed: each(0..3) })
+  expect next_items(search).map(item => item / 250) == [0, 1, 2, 3]
+}
+
+test "a panel is within 2% of the best of all panels" {
+  var rng = random.new(each(0..5))
+  points = Collection.from_features(List.filled_by(16, _ => [rng.float(), rng.float()]))
+  var search = Search(points, Options { panel_size: 3 })
+  for _ in 0..4 {
+    panel = search.next_panel() else panic("nothing was rejected")
+    for a in 0..16 {
+      for b in 0..a {
+        for c in 0..b {
+          expect panel.information >= 0.98 * search.expected_information([a, b, c])
+        }
+      }
+    }
+
+    search.pick(panel.items, panel.items[rng.below(3)])
+  }
+}
+
+test "a clear favorite is still shown" {
+  var search = Search(ruler(500))
+  for _ in 0..20 { search.pick([299, 300, 301], closest: 300) }
+  expect next_items(search).has(300)
+}
+
+test "panels shrink as the items run out, even if they're all alike" {
+  var search = Search(line([1.0; 6]))
+  expect next_items(search).size == 4
+  search.reject([0, 2, 3])
+  expect next_items(search) == [1, 4, 5]
+  search.reject([1, 5])
+  expect next_items(search) == [4]
+  search.reject([4])
+  expect search.next_panel() is none
+}
+
+test "undo brings back the same panel" {
+  var search = Search(ruler(500))
+  first = next_items(search)
+  search.pick(first, first[0])
+  expect next_items(search) != first
+  _ = search.undo()
+  expect next_items(search) == first
+}

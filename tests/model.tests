@@ -63,9 +63,25 @@ fn expect_favorites(search: Search, expected: [F64]) {
   expect favorites.all(favorite => favorite.probability.is_near(expected[favorite.item], 1e-6))
 }
 
+fn expect_panel(search: Search, answers: [Answer]) {
+  remaining = posterior(answers).count(probability => probability > 0.0)
+  panel = search.next_panel() else {
+    expect remaining == 0
+    return
+  }
+
+  expect Set.of(panel.items).size == panel.items.size and panel.items.size == min(remaining, 3)
+  expect panel.items.all(item => likelihood(item, answers) > 0.0)
+  expect panel.information.is_near(expected_gain(answers, panel.items), 1e-5)
+  for other in search.considered_panels() {
+    expect expected_gain(answers, other.items) <= panel.information + 1e-5
+  }
+}
+
 test "a search agrees with the model after any answers" (steps: List<Step>) {
   collection = Collection.from_features(positions.map(x => [x]))
-  var search = Search(collection, Options { person: Person { slip_rate, sharpness } })
+  var search =
+    Search(collection, Options { panel_size: 3, person: Person { slip_rate, sharpness } })
   var answers = List<Answer>(), earlier = List<Search>()
   for step in steps {
     match step {
@@ -93,5 +109,6 @@ test "a search agrees with the model after any answers" (steps: List<Step>) {
     expect are_near(search.probabilities(), expected, 1e-6)
     expect search.probabilities().map(p => p > 0.0) == expected.map(p => p > 0.0)
     expect_favorites(search, expected)
+    expect_panel(search, answers)
   }
 }
