@@ -3,7 +3,7 @@
 ## Open questions about the spec
 - **Can a rejection be undone?** The spec says that a rejected item never returns, and also that undoing an answer restores the earlier state exactly. Here a rejection is an answer, so undoing that very rejection brings the item back. Nothing else does.
 - **What makes two items close?** The spec doesn't say. The caller gives either a row of numbers for each item, or the distance between each pair.
-- **When do the answers "fit nothing"?** The spec gives no test. Here it's when every item has been rejected, or when each one that's left would need far more mistakes than the model allows for.
+- **When do the answers "fit nothing"?** The spec gives no test. Here it's when every item has been rejected, or when the picks are 20 times likelier (by default) from someone who guesses half the time than from someone who wants a remaining item and follows the model.
 
 ## Rules that must always hold
 1. A wrong pick never loses my item. Only rejecting it takes its probability to zero.

@@ -21,10 +21,15 @@ pub type Person = person.Person
 
 pub type PanelSize = Size where it >= 2
 pub type DraftCount = Size where it >= 1
+pub type FalseAlarmRate = F64 where 0.0 < it < 1.0
 
 pub data Options {
   panel_size: PanelSize = 4,
   person: Person = Person {},
+
+  // At most this share of searches ever get a warning, when the item is in the collection and the
+  // answers follow the model. A lower rate takes more answers to give a true warning.
+  false_alarm_rate: FalseAlarmRate = 0.05,
 
   // How many panels are drafted each time. Each one that's different costs a pass over the items.
   drafts: DraftCount = 6,
@@ -52,6 +57,17 @@ pub BadAnswer is Shown {
 pub data Panel { items: List<Int>, information: Bits }
 
 pub data Favorite { item: Int, probability: F64 }
+
+pub type Warning = all_rejected | nothing_fits
+
+pub Warning is Shown {
+  fn text(self) -> Text {
+    match self {
+      :all_rejected => "every item has been rejected"
+      :nothing_fits => "the answers don't fit any item that's left"
+    }
+  }
+}
 
 // One person's search for one item.
 pub type Search {
@@ -130,6 +146,17 @@ pub fn Search.favorites(self, count: Size) -> List<Favorite> {
   var items = @remaining()
   items.sort_by_int(item => @evidence[item].surprise)
   items.first_items(count).map(item => Favorite { item, probability: probabilities[item] })
+}
+
+// Says whether the answers fit nothing in the collection. Either the item isn't there, or the
+// person judges closeness differently from the model. The search can go on, and later answers may
+// clear the warning.
+pub fn Search.warning(self) -> Warning? {
+  remaining = @remaining()
+  if remaining.is_empty() { return :all_rejected }
+
+  odds = evidence.odds_of_guessing(@evidence, remaining)
+  if odds * @options.false_alarm_rate >= 1.0 { :nothing_fits } else { none }
 }
 
 // Returns the panel to show next, or none if every item has been rejected. It's only smaller than

@@ -151,3 +151,36 @@ test "undo brings back the same panel" {
   _ = search.undo()
   expect next_items(search) == first
 }
+
+test "one slip brings no warning, but picks that keep contradicting each other do" {
+  var search = Search(ruler(2))
+  expect search.warning() is none
+  search.pick([0, 1], closest: 0)
+  search.pick([0, 1], closest: 1)
+  expect search.warning() is none
+
+  for round in 0..10 { search.pick([0, 1], closest: round % 2) }
+  expect search.warning() == :nothing_fits
+
+  // With 6 slips, the odds of guessing are 24.6 after 26 good picks, and 18.7 after 27.
+  for _ in 0..20 { search.pick([0, 1], closest: 1) }
+  expect search.warning() == :nothing_fits
+  search.pick([0, 1], closest: 1)
+  expect search.warning() is none
+}
+
+test "rejecting the only item that fits brings a warning" {
+  var search = Search(ruler(3))
+  for _ in 0..3 { search.pick([0, 1, 2], closest: 1) }
+  expect search.warning() is none
+  search.reject([1])
+  expect search.warning() == :nothing_fits
+  search.reject([0, 2])
+  expect search.warning() == :all_rejected
+}
+
+test "the warning stays on when the odds are too large for a float" {
+  var search = Search(ruler(2), Options { person: Person { slip_rate: 1e-100 } })
+  for round in 0..100 { search.pick([0, 1], closest: round % 2) }
+  expect search.warning() == :nothing_fits
+}

@@ -22,11 +22,13 @@ fn chance(wanted: Int, panel: [Int], picked: Int) -> F64 {
   slip_rate / F64(panel.size) + (1.0 - slip_rate) * appeal / appeals.sum()
 }
 
-fn likelihood(wanted: Int, answers: [Answer]) -> F64 {
+fn likelihood(wanted: Int, answers: [Answer], guess_rate: F64 = 0.0) -> F64 {
   var product = 1.0
   for answer in answers {
     product *= match answer {
-      :picked(panel, picked) => chance(wanted, panel, picked)
+      :picked(panel, picked) => {
+        guess_rate / F64(panel.size) + (1.0 - guess_rate) * chance(wanted, panel, picked)
+      }
       :rejected(items) => if items.has(wanted) { 0.0 } else { 1.0 }
     }
   }
@@ -63,6 +65,18 @@ fn expect_favorites(search: Search, expected: [F64]) {
   expect favorites.all(favorite => favorite.probability.is_near(expected[favorite.item], 1e-6))
 }
 
+fn expect_warning(search: Search, answers: [Answer]) {
+  following = List.filled_by(positions.size, item => likelihood(item, answers)).sum()
+  guessing = List.filled_by(positions.size, item => likelihood(item, answers, 0.5)).sum()
+  if following == 0.0 {
+    expect search.warning() == :all_rejected
+  } else if guessing / following > 2.0001 {
+    expect search.warning() == :nothing_fits
+  } else if guessing / following < 1.9999 {
+    expect search.warning() is none
+  }
+}
+
 fn expect_panel(search: Search, answers: [Answer]) {
   remaining = posterior(answers).count(probability => probability > 0.0)
   panel = search.next_panel() else {
@@ -80,8 +94,12 @@ fn expect_panel(search: Search, answers: [Answer]) {
 
 test "a search agrees with the model after any answers" (steps: List<Step>) {
   collection = Collection.from_features(positions.map(x => [x]))
-  var search =
-    Search(collection, Options { panel_size: 3, person: Person { slip_rate, sharpness } })
+  var search = Search(collection, Options {
+    panel_size: 3,
+    false_alarm_rate: 0.5,
+    person: Person { slip_rate, sharpness },
+  })
+
   var answers = List<Answer>(), earlier = List<Search>()
   for step in steps {
     match step {
@@ -110,5 +128,6 @@ test "a search agrees with the model after any answers" (steps: List<Step>) {
     expect search.probabilities().map(p => p > 0.0) == expected.map(p => p > 0.0)
     expect_favorites(search, expected)
     expect_panel(search, answers)
+    expect_warning(search, answers)
   }
 }

@@ -1,0 +1,73 @@
+// Runs whole searches for simulated people, who look for a point in a cube.
+
+import closest { Collection, Options, Search }
+import random { Rng }
+
+const size = 100
+const searches = 20
+const slip_rate = 0.1
+
+type Outcome { is_found: Bool = false, was_warned: Bool = false, panels: Int = 0 }
+
+fn point(edit rng: Rng) -> List<F64> { List.filled_by(3, _ => rng.float()) }
+
+fn squared_distance(from: [F64], to: [F64]) -> F64 {
+  List.filled_by(3, axis => (from[axis] - to[axis]).powi(2)).sum()
+}
+
+// The person picks the nearest item unless they slip, and rejects each panel that lacks theirs.
+// They stop when they see their item, or at a warning.
+fn look(seed: Int, is_present: Bool) -> Outcome {
+  var rng = random.new(seed)
+  points = List.filled_by(size, _ => point(edit rng))
+  wanted = if is_present { copy points[rng.below(size)] } else { point(edit rng) }
+
+  var search = Search(Collection.from_features(points), Options { seed, drafts: 2 })
+  for panels in 1..=15 {
+    shown = search.next_panel()?.items else panic("15 panels can't use up the items")
+    if shown.any(item => points[item] == wanted) { return Outcome { is_found: true, panels } }
+
+    nearest = shown.min_by(item => squared_distance(points[item], wanted)) else panic("it has 4")
+    search.pick(shown, if rng.chance(slip_rate) { shown[rng.below(shown.size)] } else { nearest })
+    search.reject(shown)
+    if search.warning() is not none { return Outcome { was_warned: true, panels } }
+  }
+
+  Outcome { panels: 15 }
+}
+
+test "people find their item in a few panels, despite slips" {
+  outcomes = List.filled_by(searches, seed => look(seed, is_present: true))
+  expect outcomes.all(outcome => outcome.is_found)
+
+  // Paging through the items would take 13 panels on average.
+  expect outcomes.sum(outcome => outcome.panels) <= 5 * searches
+}
+
+test "people whose item isn't there are warned" {
+  outcomes = List.filled_by(searches, seed => look(seed, is_present: false))
+  expect outcomes.all(outcome => outcome.was_warned)
+}
+
+// Returns the chance of a warning within this many more picks, by trying every pick. Each item has
+// a share: the chance that it's wanted, and that the picks so far were made.
+fn chance_of_warning(search: Search, shares: [F64], picks_left: Int) -> F64 {
+  if search.warning() is not none { return shares.sum() }
+  if picks_left == 0 { return 0.0 }
+
+  var total = 0.0
+  for picked in 0..2 {
+    var next = copy search
+    next.pick([0, 1], picked)
+    next_shares = List.filled_by(2, item => shares[item] * if item == picked { 0.95 } else { 0.05 })
+    total += chance_of_warning(next, next_shares, picks_left - 1)
+  }
+
+  total
+}
+
+test "someone who follows the model gets a false alarm no more often than the rate allows" {
+  false_alarm_rate = each(0.05, 0.3)
+  search = Search(Collection.from_features([[0.0], [1.0]]), Options { false_alarm_rate })
+  expect 0.0 < chance_of_warning(search, [0.5, 0.5], 12) <= false_alarm_rate
+}
