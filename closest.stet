@@ -79,9 +79,12 @@ pub type Search {
   evidence: List<Evidence>,
 }
   claim @evidence.size == @collection.size
+  claim every answer in @answers { answer.is_valid_in(@collection) }
 
 // Starts a search in which every item is equally likely.
 pub fn Search.new(collection: Collection, options: Options = Options {}) -> Search {
+  claim result.answers.is_empty()
+
   Search { collection, options, answers: [], evidence: List.filled(collection.size, Evidence {}) }
 }
 
@@ -89,6 +92,12 @@ pub fn Search.new(collection: Collection, options: Options = Options {}) -> Sear
 // and not its place on the panel. The panel may hold items that have been rejected since it was
 // shown, and they stay rejected.
 pub fn Search.pick(edit self, panel: [Int], closest: Int) fails BadAnswer {
+  claim succeeds == (is_panel_of(@collection, panel) and panel.has(closest))
+  claim if fails { identical(self, old self) }
+
+  // No pick rules an item out, or brings one back.
+  claim every item: Int { @is_remaining(item) == (old self).is_remaining(item) }
+
   check_panel(@collection, panel)
   if not panel.has(closest) { fail :not_on_panel(closest) }
 
@@ -98,6 +107,8 @@ pub fn Search.pick(edit self, panel: [Int], closest: Int) fails BadAnswer {
 }
 
 fn check_panel(collection: Collection, panel: [Int]) fails BadAnswer {
+  claim succeeds == is_panel_of(collection, panel)
+
   for place, item in panel {
     if not collection.has(item) { fail :no_such_item(item) }
     if panel[..place].has(item) { fail :shown_twice(item) }
@@ -106,6 +117,14 @@ fn check_panel(collection: Collection, panel: [Int]) fails BadAnswer {
 
 // Rules these items out. However many there are, it counts as one answer.
 pub fn Search.reject(edit self, items: [Int]) fails BadAnswer {
+  claim succeeds == every item in items { 0 <= item < @collection.size }
+  claim if fails { identical(self, old self) }
+  claim if succeeds {
+    every item: Int {
+      @is_remaining(item) == ((old self).is_remaining(item) and not items.has(item))
+    }
+  }
+
   for item in items {
     if not @collection.has(item) { fail :no_such_item(item) }
   }
@@ -115,6 +134,9 @@ pub fn Search.reject(edit self, items: [Int]) fails BadAnswer {
 
 // Takes back the latest answer and returns it, or returns none if there are no answers.
 pub fn Search.undo(edit self) -> Answer? {
+  claim result == (old @answers).last()
+  claim @answers == (old @answers)[..max(old @answers.size - 1, 0)]
+
   answer = try @answers.pop()
   if answer is :picked(panel, closest) {
     news = evidence.of_pick(@collection, @options.person, panel, closest)
@@ -126,22 +148,43 @@ pub fn Search.undo(edit self) -> Answer? {
 
 // Returns the items that haven't been rejected, in the collection's order.
 pub fn Search.remaining(self) -> List<Int> {
+  claim every item: Int { result.has(item) == @is_remaining(item) }
+  claim has_no_repeats(result)
+
   var is_rejected = List.filled(@collection.size, false)
-  for answer in @answers {
-    if answer is :rejected(items) {
-      for item in items { is_rejected[item] = true }
+  for at, answer in @answers {
+    invariant every item, flag in is_rejected {
+      flag == any earlier in @answers[..at] { earlier.rejects(item) }
     }
+
+    if answer is :rejected(items) { mark(edit is_rejected, items) }
   }
 
   List.filled_by(@collection.size, item => item).filter(item => not is_rejected[item])
 }
 
+fn mark(edit flags: [Bool], items: [Int]) {
+  claim every item, flag in flags { flag == ((old flags)[item] or items.has(item)) }
+
+  for item in items { flags[item] = true }
+}
+
 // Returns the probability that each item is the one that's wanted, in the collection's order. It's
 // 0 for a rejected item, and for no other.
-pub fn Search.probabilities(self) -> List<F64> { evidence.probabilities(@evidence, @remaining()) }
+pub fn Search.probabilities(self) -> List<F64> {
+  claim result.size == @collection.size
+  claim every item, probability in result {
+    if @is_remaining(item) { probability > 0.0 } else { probability == 0.0 }
+  }
+
+  evidence.probabilities(@evidence, @remaining())
+}
 
 // Returns the likeliest items, best first. Of items that tie, the earlier one comes first.
 pub fn Search.favorites(self, count: Size) -> List<Favorite> {
+  claim result.size == min(count, @remaining().size)
+  claim every favorite in result { @is_remaining(favorite.item) and favorite.probability > 0.0 }
+
   probabilities = @probabilities()
   var items = @remaining()
   items.sort_by_int(item => @evidence[item].surprise)
@@ -161,10 +204,25 @@ pub fn Search.warning(self) -> Warning? {
 
 // Returns the panel to show next, or none if every item has been rejected. It's only smaller than
 // `panel_size` if fewer items remain. Asking again gives the same panel, until the answers change.
-pub fn Search.next_panel(self) -> Panel? { @considered_panels().max_by(panel => panel.information) }
+pub fn Search.next_panel(self) -> Panel? {
+  claim (result is none) == @remaining().is_empty()
+  claim if result is some(panel) { @may_offer(panel.items) }
+  claim if result is some(panel) {
+    (any other in @considered_panels() { identical(other, panel) })
+      and every other in @considered_panels() { other.information <= panel.information }
+  }
+
+  @considered_panels().max_by(panel => panel.information)
+}
 
 // Returns the panels that `next_panel` chooses among.
 pub fn Search.considered_panels(self) -> List<Panel> {
+  claim result.is_empty() == @remaining().is_empty()
+  claim every panel in result { @may_offer(panel.items) }
+  claim every panel in result {
+    identical(panel.information, @information(panel.items, @probabilities()))
+  }
+
   remaining = @remaining()
   if remaining.is_empty() { return [] }
 
@@ -199,3 +257,32 @@ fn Search.information(self, panel: [Int], probabilities: [F64]) -> Bits {
 
   forecast.information()
 }
+
+// The claims above are written in these terms.
+
+// Whether an item is in the collection, and no answer rejects it.
+pub spec fn Search.is_remaining(self, item: Int) -> Bool {
+  0 <= item < @collection.size and every answer in @answers { not answer.rejects(item) }
+}
+
+pub spec fn Answer.rejects(self, item: Int) -> Bool { self is :rejected(items) and items.has(item) }
+
+// Whether a panel is as full as it can be, with no repeats and nothing that was rejected.
+pub spec fn Search.may_offer(self, panel: [Int]) -> Bool {
+  panel.size == min(@options.panel_size, @remaining().size)
+    and has_no_repeats(panel)
+    and every item in panel { @is_remaining(item) }
+}
+
+spec fn Answer.is_valid_in(self, collection: Collection) -> Bool {
+  match self {
+    :picked(panel, closest) => is_panel_of(collection, panel) and panel.has(closest)
+    :rejected(items) => every item in items { 0 <= item < collection.size }
+  }
+}
+
+spec fn is_panel_of(collection: Collection, panel: [Int]) -> Bool {
+  has_no_repeats(panel) and every item in panel { 0 <= item < collection.size }
+}
+
+spec fn has_no_repeats(items: [Int]) -> Bool { items.all_distinct(item => item) }

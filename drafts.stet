@@ -29,6 +29,12 @@ pub fn propose(
   count: Size,
   edit rng: Rng,
 ) -> List<List<Int>> {
+  proved require remaining.all_distinct(item => item)
+  claim if count > 0 { result.size > 0 }
+  claim every panel in result {
+    panel.size == min(panel_size, remaining.size) and is_choice_from(remaining, panel)
+  }
+
   if remaining.size <= panel_size { return [copy remaining] }
 
   (items, shares) = draw(remaining, probabilities, panel_size + spare_sample, edit rng)
@@ -39,8 +45,14 @@ pub fn propose(
   // The first draft starts from the items that were drawn first, and the others start at random.
   var lineup = List.filled_by(candidates.size, candidate => candidate), panels = List<List<Int>>()
   for _ in 0..count {
+    invariant lineup.size == candidates.size and lineup.all_distinct(candidate => candidate)
+    invariant every candidate in lineup { 0 <= candidate < candidates.size }
+    invariant every panel in panels {
+      panel.size == panel_size and is_choice_from(remaining, panel)
+    }
+
     sample.improve(edit lineup, panel_size, person)
-    panels.push_unique(lineup[..panel_size].map(candidate => sample.items[candidate]).sorted())
+    panels.push_unique(sample.items_of(lineup[..panel_size]))
     rng.shuffle(edit lineup)
   }
 
@@ -56,6 +68,9 @@ fn draw(
   count: Size,
   edit rng: Rng,
 ) -> (List<Int>, List<F64>) {
+  proved require remaining.all_distinct(item => item)
+  claim result.0.size == min(count, remaining.size) and is_choice_from(remaining, result.0)
+
   priorities = probabilities.map(probability => probability / (1.0 - rng.float()))
   var items = copy remaining
   items.sort_by(item => -priorities[item])
@@ -70,6 +85,8 @@ fn draw(
 // The lineup holds every candidate, and its first few are the panel. This tries each of the others
 // in each place on the panel, and keeps the swaps that help.
 fn Sample.improve(self, edit lineup: [Int], panel_size: Size, person: Person) {
+  claim is_permutation(lineup, old lineup)
+
   var best = @information(lineup[..panel_size], person)
   for place in 0..panel_size {
     for spare in panel_size..lineup.size {
@@ -78,6 +95,14 @@ fn Sample.improve(self, edit lineup: [Int], panel_size: Size, person: Person) {
       if bits > best { best = bits } else { lineup.swap(place, spare) }
     }
   }
+}
+
+// Returns the items that these candidates stand for, in the collection's order.
+fn Sample.items_of(self, panel: [Int]) -> List<Int> {
+  proved require @items.all_distinct(item => item) and panel.all_distinct(candidate => candidate)
+  claim result.size == panel.size and is_choice_from(@items, result)
+
+  panel.map(candidate => @items[candidate]).sorted()
 }
 
 fn Sample.information(self, panel: [Int], person: Person) -> F64 {
@@ -89,4 +114,9 @@ fn Sample.information(self, panel: [Int], person: Person) -> F64 {
   }
 
   forecast.information()
+}
+
+// Whether each chosen item is one of these, and none is chosen twice.
+spec fn is_choice_from(items: [Int], chosen: [Int]) -> Bool {
+  chosen.all_distinct(item => item) and every item in chosen { items.has(item) }
 }

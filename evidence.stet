@@ -62,6 +62,9 @@ fn chance_of(surprise: Int) -> F64 { (-F64(surprise) / units_per_bit).exp2() }
 // Returns the probability of each item in the collection, given that one of these is wanted.
 pub fn probabilities(evidence: [Evidence], items: [Int]) -> List<F64> {
   claim result.size == evidence.size
+  claim every item, share in result {
+    if items.has(item) { share > 0.0 } else { share == 0.0 }
+  }
 
   var shares = List.filled(evidence.size, 0.0), total = 0.0
   least = items.map(item => evidence[item].surprise).min() else return shares
