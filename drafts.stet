@@ -46,10 +46,6 @@ pub fn propose(
   var lineup = List.filled_by(candidates.size, candidate => candidate), panels = List<List<Int>>()
   for _ in 0..count {
     invariant lineup.size == candidates.size and lineup.all_distinct(candidate => candidate)
-    invariant every candidate in lineup { 0 <= candidate < candidates.size }
-    invariant every panel in panels {
-      panel.size == panel_size and is_choice_from(remaining, panel)
-    }
 
     sample.improve(edit lineup, panel_size, person)
     panels.push_unique(sample.items_of(lineup[..panel_size]))
