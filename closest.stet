@@ -10,14 +10,12 @@ import ./evidence { Evidence }
 import ./information { Forecast }
 import ./person
 
-pub type Sharpness = person.Sharpness
-
-pub type SlipRate = person.SlipRate
-
 pub type Collection = collection.Collection
 pub type BadCollection = collection.BadCollection
-pub type Bits = information.Bits
 pub type Person = person.Person
+pub type SlipRate = person.SlipRate
+pub type Sharpness = person.Sharpness
+pub type Bits = information.Bits
 
 pub type PanelSize = Size where it >= 2
 pub type DraftCount = Size where it >= 1

@@ -18,7 +18,7 @@ pub data Person {
 }
 
 // Fills in the chance that each of a panel's items is picked by someone who wants this item.
-pub fn Person.fill_chances(
+internal fn Person.fill_chances(
   self,
   edit chances: [F64],
   collection: Collection,
@@ -32,7 +32,7 @@ pub fn Person.fill_chances(
 }
 
 // Replaces each distance from the wanted item with the chance that its item is picked.
-pub fn Person.distances_to_chances(self, edit values: [F64]) {
+internal fn Person.distances_to_chances(self, edit values: [F64]) {
   nearest = values.min() else return
 
   // The nearest item's appeal is 1, even at distance 0, so the total can't vanish or overflow.
