@@ -13,3 +13,12 @@
 5. The panel that I'm offered tells the search at least as much, on average, as any other that it considered.
 6. The probabilities add up to one, and follow from my answers by Bayes' rule.
 7. I'm warned when my answers fit nothing in the collection, and seldom when they do fit.
+
+## Other rules that a user would notice
+- Picking an item doesn't say that it's the one, and showing an item doesn't say that it isn't. The caller decides when the search is over.
+- A pick may name an item that was rejected. It counts in favor of that item's neighbors, and the item stays out.
+- Every call of `reject` that succeeds is one answer to undo, even if its list is empty or its items were already out.
+- A warning stops nothing, and later answers or an undo can clear it. It also comes when the item is there but the person is much less careful than the model says.
+- A panel lists its items in the collection's order. Favorites that tie come in that order too.
+- Items at distance 0 from each other in a collection of features can't be told apart by picks, and stay tied until one is rejected. So do items whose features differ by less than about 1e-160 of the collection's largest number.
+- A collection needs at least one item and one feature.
