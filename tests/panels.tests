@@ -1,0 +1,65 @@
+// Checks that the drafts follow the caller's options and distances.
+
+import closest { Collection, DraftCount, Options, Panel, Person, Search }
+import random { Rng }
+
+const size = 12
+
+// Makes a table in which the way from a to b has nothing to do with the way back.
+fn lopsided_table(edit rng: Rng) -> Collection {
+  Collection.from_distances(List.filled_by(size, wanted => {
+    List.filled_by(size, shown => if shown == wanted { 0.0 } else { 0.1 + rng.float() })
+  }))
+}
+
+// Whether the panel would tell more with another item in this place.
+fn can_improve(search: Search, panel: Panel, place: Int) -> Bool {
+  for item in search.remaining() {
+    if panel.items.has(item) { continue }
+    var changed = copy panel.items
+    changed[place] = item
+    if search.expected_information(changed) > panel.information + 1e-9 { return true }
+  }
+
+  false
+}
+
+// On a collection this small, the sample is all of it. So the place that a draft filled last has
+// the very best item for it, unless the drafts' model differs in some way from the search's.
+test "drafts are judged by the caller's person and distances, and by the answers so far" {
+  var rng = random.new(each(0..8))
+  person = Person { slip_rate: each(0.001, 0.99), sharpness: each(1, 30) }
+  var search = Search(lopsided_table(edit rng), Options { panel_size: 3, person })
+  for _ in 0..3 {
+    for panel in search.considered_panels() {
+      expect [0, 1, 2].any(place => not can_improve(search, panel, place))
+    }
+
+    shown = rng.sample(search.remaining(), 3)
+    search.pick(shown, closest: shown[0])
+    search.reject([shown[1]])
+  }
+}
+
+fn considered(seed: Int, drafts: DraftCount) -> List<List<Int>> {
+  var rng = random.new(1)
+  points = Collection.from_features(List.filled_by(60, _ => List.filled_by(6, _ => rng.float())))
+  Search(points, Options { seed, drafts }).considered_panels().map(panel => panel.items)
+}
+
+test "the same seed gives the same panels, and another seed gives others" {
+  seed = each(0, -1, Int.max_value() - 1)
+  expect considered(seed, drafts: 3) == considered(seed, drafts: 3)
+  expect considered(seed, drafts: 3) != considered(seed + 1, drafts: 3)
+}
+
+test "each further draft adds at most one panel, and keeps the earlier ones" {
+  many = considered(seed: 0, drafts: 16)
+  expect Options {}.drafts < many.size <= 16 and Set.of(many).size == many.size
+  expect considered(seed: 0, drafts: 1) == many[..1]
+  expect considered(seed: 0, drafts: 3) == many[..3]
+}
+
+test "a panel lists its items in the collection's order" {
+  expect considered(seed: each(0..3), drafts: 3).all(panel => panel.is_sorted())
+}
