@@ -1,0 +1,60 @@
+// Works out the exact chance of a false alarm, by trying every item that may be wanted and every
+// pick from the panels that are offered.
+
+import closest { Collection, Options, Person, Search }
+import random
+
+const slip_rate = 0.2
+const sharpness = 3
+
+// What someone rejects after each pick, apart from their own item.
+type Habit = no_items | whole_panel | favorite | farthest
+
+fn rejected_by(habit: Habit, search: Search, panel: [Int], wanted: Int) -> List<Int> {
+  items: List<Int> = match habit {
+    :no_items => []
+    :whole_panel => copy panel
+    :favorite => [search.favorites(1)[0].item]
+    :farthest => panel.sorted_by(item => search.collection.distance(wanted, item))[panel.size - 1..]
+  }
+
+  items.filter(item => item != wanted)
+}
+
+// Returns the chance of each pick from a panel, by the rule in README.md.
+fn chances(collection: Collection, panel: [Int], wanted: Int) -> List<F64> {
+  // The tiny distance stands in for 0, whose appeal would be infinite.
+  appeals = panel.map(shown => (collection.distance(wanted, shown) + 1e-30).pow(-F64(sharpness)))
+  appeals.map(appeal => slip_rate / F64(panel.size) + (1.0 - slip_rate) * appeal / appeals.sum())
+}
+
+// Returns the chance of a warning after any answer, within this many more panels.
+fn chance_of_warning(search: Search, wanted: Int, habit: Habit, panels_left: Int) -> F64 {
+  if search.warning() is not none { return 1.0 }
+  if panels_left == 0 { return 0.0 }
+
+  panel = search.next_panel()?.items else panic("the wanted item is never rejected")
+  var total = 0.0
+  for place, chance in chances(search.collection, panel, wanted) {
+    var next = copy search
+    next.pick(panel, closest: panel[place])
+    if next.warning() is none { next.reject(rejected_by(habit, next, panel, wanted)) }
+    total += chance * chance_of_warning(next, wanted, habit, panels_left - 1)
+  }
+
+  total
+}
+
+test "false alarms stay within their rate, whatever someone's habit of rejecting items" {
+  (size, panel_size, panels) = each((6, 2, 6), (9, 3, 5))
+  false_alarm_rate = each(0.2, 0.5)
+  habit = each(Habit.all)
+
+  var rng = random.new(1)
+  points = Collection.from_features(List.filled_by(size, _ => [rng.float(), rng.float()]))
+  person = Person { slip_rate, sharpness }
+  search = Search(points, Options { panel_size, person, false_alarm_rate, drafts: 1 })
+
+  by_item = List.filled_by(size, wanted => chance_of_warning(search, wanted, habit, panels))
+  expect 0.0 < by_item.sum() / F64(size) <= false_alarm_rate
+}
