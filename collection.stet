@@ -1,7 +1,16 @@
 // The items to search among, and how far apart they are. An item is known by its position, from 0.
 
+must only panic explicitly
+
+import ./floats
+
 // A copy shares the numbers, so many searches can use one collection.
 pub type Collection { pub readonly size: Size, layout: Frozen<Layout> }
+  claim @size > 0
+  claim match @layout {
+    :points(width, values) => values.size == @size * width and are_finite(values)
+    :distances(values) => values.size == @size * @size and are_distances(values)
+  }
 
 // Each case holds its rows one after another.
 type Layout = points(width: Size, values: List<F64>) | distances(List<F64>)
@@ -29,6 +38,7 @@ pub BadCollection is Shown {
 // Makes a collection from a row of numbers for each item, such as measurements or an embedding.
 // Items are compared by straight-line distance, so scale each column by how much people notice it.
 pub fn Collection.from_features(rows: [List<F64>]) -> Collection fails BadCollection {
+  claim succeeds == (rows.size > 0 and is_grid(rows, rows[0].size))
   claim if succeeds { result.size == rows.size }
 
   first = rows.first() else fail :empty
@@ -39,7 +49,7 @@ pub fn Collection.from_features(rows: [List<F64>]) -> Collection fails BadCollec
   var largest = 0.0
   for value in values { largest = max(largest, value.abs()) }
   (_, exponent) = largest.frexp()
-  for edit value in values { value = value.ldexp(-exponent) }
+  for edit value in values { value = floats.scaled(value, -exponent) }
 
   Collection { size: rows.size, layout: Frozen.of(Layout.points(first.size, values)) }
 }
@@ -47,7 +57,16 @@ pub fn Collection.from_features(rows: [List<F64>]) -> Collection fails BadCollec
 // Makes a collection from a square table, in which rows[a][b] is how far b seems from a to someone
 // who wants a. It needn't be symmetric.
 pub fn Collection.from_distances(rows: [List<F64>]) -> Collection fails BadCollection {
+  claim succeeds
+    == (is_grid(rows, rows.size)
+      and every item, row in rows { row[item] == 0.0 and are_distances(row) })
+
   claim if succeeds { result.size == rows.size }
+  claim if succeeds {
+    every wanted, row in rows {
+      every shown, distance in row { result.distance(wanted, shown) == distance }
+    }
+  }
 
   values = flattened(rows, rows.size)
   for item, row in rows {
@@ -61,8 +80,19 @@ pub fn Collection.from_distances(rows: [List<F64>]) -> Collection fails BadColle
 }
 
 fn flattened(rows: [List<F64>], width: Size) -> List<F64> fails BadCollection {
+  claim succeeds == is_grid(rows, width)
+  claim if succeeds { result.size == rows.size * width and are_finite(result) }
+  claim if succeeds { holds_rows(result, rows, width) }
+  claim if succeeds and (every row in rows { are_distances(row) }) { are_distances(result) }
+
   var values = List<F64>()
   for item, row in rows {
+    invariant values.size == item * width and are_finite(values)
+    invariant holds_rows(values, rows[..item], width)
+    invariant if (every earlier in rows[..item] { are_distances(earlier) }) {
+      are_distances(values)
+    }
+
     if row.size != width { fail :wrong_length(item) }
     if row.any(value => not value.is_finite()) { fail :not_finite(item) }
     values.extend(row)
@@ -77,6 +107,7 @@ pub fn Collection.has(self, item: Int) -> Bool { 0 <= item < @size }
 // Returns how far one item is from the one that's wanted, in a unit of the collection's own.
 pub fn Collection.distance(self, wanted: Int, shown: Int) -> F64 {
   require @has(wanted), @has(shown)
+  claim result >= 0.0
 
   match @layout {
     :distances(values) => values[wanted * @size + shown]
@@ -88,8 +119,35 @@ pub fn Collection.distance(self, wanted: Int, shown: Int) -> F64 {
 
 fn straight_line(from: [F64], to: [F64]) -> F64 {
   require from.size == to.size
+  proved require are_finite(from) and are_finite(to)
+  claim result >= 0.0
 
   var squares = 0.0
-  for i in 0..from.size { squares += (from[i] - to[i]) * (from[i] - to[i]) }
+  for i in 0..from.size {
+    invariant squares >= 0.0
+
+    squares += (from[i] - to[i]) * (from[i] - to[i])
+  }
+
   squares.sqrt()
+}
+
+// Whether there are some numbers, all finite, in rows of this width.
+pub spec fn is_grid(rows: [List<F64>], width: Int) -> Bool {
+  rows.size > 0 and width > 0 and every row in rows { row.size == width and are_finite(row) }
+}
+
+spec fn are_finite(values: [F64]) -> Bool {
+  every value in values { value.is_finite() }
+}
+
+spec fn are_distances(values: [F64]) -> Bool {
+  every value in values { value >= 0.0 }
+}
+
+spec fn holds_rows(values: [F64], rows: [List<F64>], width: Int) -> Bool {
+  values.size == rows.size * width and every item, row in rows {
+    row.size == width
+      and every column, value in row { identical(values[item * width + column], value) }
+  }
 }
