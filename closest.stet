@@ -246,6 +246,9 @@ pub fn Search.expected_information(self, panel: [Int]) -> Bits fails BadAnswer {
 }
 
 fn Search.information(self, panel: [Int], probabilities: [F64]) -> Bits {
+  proved require probabilities.size == @collection.size
+  proved require every shown in panel { @collection.has(shown) }
+
   var forecast = Forecast(panel.size), chances = List.filled(panel.size, 0.0)
   for wanted, probability in probabilities {
     if probability == 0.0 { continue }

@@ -18,6 +18,9 @@ type Sample {
   // For each item, how far each candidate is from it.
   distances: List<List<F64>>,
 }
+  claim every row in @distances {
+    every distance in row { distance >= 0.0 }
+  }
 
 // Returns up to `count` different panels of the remaining items, each in the collection's order.
 pub fn propose(
@@ -104,7 +107,12 @@ fn Sample.items_of(self, panel: [Int]) -> List<Int> {
 fn Sample.information(self, panel: [Int], person: Person) -> F64 {
   var forecast = Forecast(panel.size), values = List.filled(panel.size, 0.0)
   for row, distances in @distances {
-    for place, candidate in panel { values[place] = distances[candidate] }
+    for place, candidate in panel {
+      invariant every distance in values[..place] { distance >= 0.0 }
+
+      values[place] = distances[candidate]
+    }
+
     person.distances_to_chances(edit values)
     forecast.add(@probabilities[row], values)
   }

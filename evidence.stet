@@ -38,6 +38,7 @@ pub fn of_pick(
   panel: [Int],
   closest: Int,
 ) -> List<Evidence> {
+  proved require every shown in panel { collection.has(shown) }
   claim result.size == collection.size
 
   place = panel.find(closest) else panic("a pick is one of its panel's items")

@@ -9,3 +9,9 @@ pub fn scaled(value: F64, exponent: Int) -> F64 {
   if not product.is_finite() { panic("a feature is scaled to below 1") }
   product
 }
+
+// The prover's own rules for rounding don't reach numbers as small as the ones that this is for.
+pub proof fn division_keeps_order(low: F64, high: F64, divisor: F64) {
+  require 0.0 <= low <= high <= 1.0, 1.0 <= divisor <= 1e20
+  claim low / divisor <= high / divisor
+}

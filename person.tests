@@ -42,3 +42,9 @@ test "every pick is possible, closer is likelier, and the chances add up to one"
     if distances[place] >= first { expect chance <= chances[0] }
   }
 }
+
+type Ratio = F64 where 0.0 <= it <= 1.0
+
+test "a power is the same as std's" (ratio: Ratio, exponent: Sharpness) {
+  expect power(ratio, exponent) == ratio.powi(exponent)
+}
