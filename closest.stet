@@ -79,6 +79,16 @@ pub type Search {
   claim @evidence.size == @collection.size
   claim every answer in @answers { answer.is_valid_in(@collection) }
 
+  // The evidence is a running total, and always comes to just what the answers say.
+  claim every item, total in @evidence {
+    total.is_valid()
+      and total.surprise
+        == @answers.sum(answer => answer.news(@collection, @options.person, item).surprise)
+      and total.surprise_if_guessing == @answers.sum(
+        answer => answer.news(@collection, @options.person, item).surprise_if_guessing
+      )
+  }
+
 // Starts a search in which every item is equally likely.
 pub fn Search.new(collection: Collection, options: Options = Options {}) -> Search {
   claim result.answers.is_empty()
@@ -280,6 +290,28 @@ spec fn Answer.is_valid_in(self, collection: Collection) -> Bool {
     :picked(panel, closest) => is_panel_of(collection, panel) and panel.has(closest)
     :rejected(items) => every item in items { 0 <= item < collection.size }
   }
+}
+
+// What one answer adds to an item's evidence.
+spec fn Answer.news(self, collection: Collection, person: Person, item: Int) -> Evidence {
+  claim result.is_valid()
+
+  :picked(panel, closest) = self else return Evidence {}
+  if not @is_valid_in(collection) or not collection.has(item) { return Evidence {} }
+  news = known_news(collection, person, panel, closest) else return Evidence {}
+  news[item]
+}
+
+// To a proof, this is none if the call would panic.
+fn known_news(
+  collection: Collection,
+  person: Person,
+  panel: [Int],
+  closest: Int,
+) -> List<Evidence>? {
+  proved require panel.has(closest) and every shown in panel { collection.has(shown) }
+
+  evidence.of_pick(collection, person, panel, closest)
 }
 
 spec fn is_panel_of(collection: Collection, panel: [Int]) -> Bool {

@@ -3,11 +3,14 @@
 // It's kept as whole numbers that are added up, and not as floats that are multiplied. So a pick
 // can be taken back exactly, and an item that falls far behind can still catch up.
 
+must only panic explicitly
+
 import ./collection { Collection }
-import ./person { Person }
+import ./floats
+import ./person { Person, least_chance, most_chance }
 
 // Rounding to this changes a pick's chance by about 2 parts in 10^8 at most.
-const units_per_bit = 16_777_216.0
+pub const units_per_bit = 16_777_216
 
 pub data Evidence {
   // How unlikely the picks would be if this were the wanted item, as -log2 of their chance.
@@ -19,12 +22,18 @@ pub data Evidence {
 
 pub fn Evidence.plus(self, other: Evidence) -> Evidence {
   Evidence {
-    surprise: @surprise + other.surprise,
-    surprise_if_guessing: @surprise_if_guessing + other.surprise_if_guessing,
+    surprise: @surprise.checked_add(other.surprise) else too_many_picks(),
+    surprise_if_guessing: @surprise_if_guessing.checked_add(other.surprise_if_guessing)
+      else too_many_picks(),
   }
 }
 
+// A pick adds less than 2^33 to a total, so it takes more than a billion to get here.
+pub fn too_many_picks() -> never { panic("the search has more picks than it can add up") }
+
 pub fn Evidence.minus(self, other: Evidence) -> Evidence {
+  proved require @is_valid() and other.is_valid()
+
   Evidence {
     surprise: @surprise - other.surprise,
     surprise_if_guessing: @surprise_if_guessing - other.surprise_if_guessing,
@@ -38,12 +47,19 @@ pub fn of_pick(
   panel: [Int],
   closest: Int,
 ) -> List<Evidence> {
-  proved require every shown in panel { collection.has(shown) }
+  proved require panel.has(closest) and every shown in panel { collection.has(shown) }
   claim result.size == collection.size
+  claim every news in result {
+    news.is_valid() and is_slip_at_worst(news.surprise, person, panel.size)
+  }
 
-  place = panel.find(closest) else panic("a pick is one of its panel's items")
+  place = panel.find(closest) else never
   var chances = List.filled(panel.size, 0.0), evidence = List<Evidence>()
   for wanted in 0..collection.size {
+    invariant every news in evidence {
+      news.is_valid() and is_slip_at_worst(news.surprise, person, panel.size)
+    }
+
     person.fill_chances(edit chances, collection, panel, wanted)
     evidence.push(Evidence {
       surprise: surprise_of(chances[place]),
@@ -55,29 +71,71 @@ pub fn of_pick(
 }
 
 fn surprise_of(chance: F64) -> Int {
-  (-chance.log2() * units_per_bit).round().to_int() else panic("no pick has a chance of 0")
+  proved require least_chance <= chance <= most_chance
+  claim 0 <= result <= 399 * units_per_bit and is_surprise_of(chance, result)
+
+  (-floats.log2_of_chance(chance) * F64(units_per_bit)).round().to_int() else never
 }
 
-fn chance_of(surprise: Int) -> F64 { (-F64(surprise) / units_per_bit).exp2() }
+fn chance_of(surprise: Int) -> F64 {
+  claim result >= 0.0
+  claim if surprise >= 0 { result <= 1.0 }
+  claim if surprise <= 0 { result >= 1.0 }
+  claim if surprise <= 900 * units_per_bit { result >= 1e-271 }
+
+  prove Int.min_value() <= surprise <= Int.max_value()
+  floats.exp2(-F64(surprise) / F64(units_per_bit))
+}
 
 // Returns the probability of each item in the collection, given that one of these is wanted.
 pub fn probabilities(evidence: [Evidence], items: [Int]) -> List<F64> {
+  proved require covers(evidence, items)
   claim result.size == evidence.size
   claim every item, share in result {
-    if items.has(item) { share > 0.0 } else { share == 0.0 }
+    if items.has(item) { 0.0 < share <= 1.0 } else { share == 0.0 }
+  }
+
+  // This is far above the floor, so it's the item's own share.
+  claim every item in items {
+    if is_in_reach(evidence, items, item) { result[item] >= 1e-300 }
   }
 
   var shares = List.filled(evidence.size, 0.0), total = 0.0
-  least = items.map(item => evidence[item].surprise).min() else return shares
-  for item in items {
+  if items.is_empty() { return shares }
+
+  least = least_surprise(evidence, items)
+  for at, item in items {
+    invariant 0.0 <= total <= 1e20
+    invariant every done in items[..at] {
+      0.0 <= shares[done] <= 1.0
+        and (evidence[done].surprise - least > 900 * units_per_bit or shares[done] >= 1e-271)
+    }
+
+    invariant if (any done in items[..at] { evidence[done].surprise == least }) { total >= 1.0 }
+
     shares[item] = chance_of(evidence[item].surprise - least)
     total += shares[item]
   }
 
   // Hundreds of contrary picks can leave a share too small for a float, and 0 would mean "ruled
   // out".
-  for item in items {
-    shares[item] = F64.smallest_normal().max_ignoring_nan(shares[item] / total)
+  spec weights = shares
+  prove 1.0 <= total <= 1e20
+  prove 1e-271 / total >= 1e-300
+  for at, item in items {
+    invariant every later in at..items.size {
+      identical(shares[items[later]], weights[items[later]])
+    }
+
+    invariant every done in items[..at] {
+      0.0 < shares[done] <= 1.0 and (weights[done] < 1e-271 or shares[done] >= 1e-300)
+    }
+
+    prove if shares[item] >= 1e-271 { shares[item] / total >= 1e-271 / total } by {
+      floats.division_keeps_order(1e-271, shares[item], total)
+    }
+
+    shares[item] = max(F64.smallest_normal(), shares[item] / total)
   }
 
   shares
@@ -89,10 +147,10 @@ pub fn probabilities(evidence: [Evidence], items: [Int]) -> List<F64> {
 // For someone who does follow the model, and is as likely to want any item, this is a martingale
 // that starts at 1. So by Ville's inequality, its chance of ever reaching x is at most 1 / x.
 pub fn odds_of_guessing(evidence: [Evidence], items: [Int]) -> F64 {
-  require not items.is_empty()
+  proved require covers(evidence, items) and not items.is_empty()
 
   // Both totals are scaled alike, so that the one that divides is at least 1.
-  least = items.map(item => evidence[item].surprise).min() else panic("there are items")
+  least = least_surprise(evidence, items)
   var guessing = 0.0, following = 0.0
   for item in items {
     guessing += chance_of(evidence[item].surprise_if_guessing - least)
@@ -100,4 +158,40 @@ pub fn odds_of_guessing(evidence: [Evidence], items: [Int]) -> F64 {
   }
 
   guessing / following
+}
+
+fn least_surprise(evidence: [Evidence], items: [Int]) -> Int {
+  proved require covers(evidence, items) and not items.is_empty()
+  claim every item in items { result <= evidence[item].surprise }
+  claim any item in items { result == evidence[item].surprise }
+
+  items.map(item => evidence[item].surprise).min() else never
+}
+
+// The claims above are written in these terms.
+
+pub spec fn Evidence.is_valid(self) -> Bool { @surprise >= 0 and @surprise_if_guessing >= 0 }
+
+// Whether these are different items, and each has its evidence.
+pub spec fn covers(evidence: [Evidence], items: [Int]) -> Bool {
+  items.all_distinct(item => item)
+    and every item in items { 0 <= item < evidence.size and evidence[item].is_valid() }
+}
+
+// Whether an item is at least 2^-900 times as likely as each of the others.
+pub spec fn is_in_reach(evidence: [Evidence], items: [Int], item: Int) -> Bool {
+  every other in items {
+    evidence[item].surprise - evidence[other].surprise <= 900 * units_per_bit
+  }
+}
+
+// Whether this is the surprise of a pick that's at least as likely as a slip makes it.
+pub spec fn is_slip_at_worst(surprise: Int, person: Person, panel_size: Size) -> Bool {
+  0 <= surprise <= 399 * units_per_bit and any chance: F64 {
+    chance >= person.slip_rate / F64(panel_size) and is_surprise_of(chance, surprise)
+  }
+}
+
+spec fn is_surprise_of(chance: F64, surprise: Int) -> Bool {
+  (-chance.log2() * F64(units_per_bit)).round().to_int() is some(units) and units == surprise
 }

@@ -10,6 +10,33 @@ pub fn scaled(value: F64, exponent: Int) -> F64 {
   product
 }
 
+// Returns the logarithm of a chance, which rounding may have left just above 1.
+pub fn log2_of_chance(chance: F64) -> F64 {
+  proved require 1e-120 <= chance <= 1.0 + 1e-12
+  claim identical(result, chance.log2()) and -399.0 <= result <= 1e-11
+
+  bits = chance.log2()
+  if not -399.0 <= bits <= 1e-11 { panic("log2 is right") }
+  bits
+}
+
+// Returns 2^bits, which may be infinite.
+pub fn exp2(bits: F64) -> F64 {
+  proved require not bits.is_nan()
+  claim is_plausible_exp2(bits, result)
+
+  value = bits.exp2()
+  if not is_plausible_exp2(bits, value) { panic("exp2 is right") }
+  value
+}
+
+pub fn is_plausible_exp2(bits: F64, value: F64) -> Bool {
+  value >= 0.0
+    and (bits > 0.0 or value <= 1.0)
+    and (bits < 0.0 or value >= 1.0)
+    and (bits < -900.0 or value >= 1e-271)
+}
+
 // The prover's own rules for rounding don't reach numbers as small as the ones that this is for.
 pub proof fn division_keeps_order(low: F64, high: F64, divisor: F64) {
   require 0.0 <= low <= high <= 1.0, 1.0 <= divisor <= 1e20

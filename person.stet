@@ -14,6 +14,9 @@ pub type Sharpness = Int where it >= 1
 // The lowest slip rate, shared out over the largest panel, comes to more than this.
 pub const least_chance = 1e-120
 
+// Rounding can take a sure pick just above 1.
+pub const most_chance = 1.0 + 1e-12
+
 pub data Person {
   // How often an answer is a random pick from the panel.
   slip_rate: SlipRate = 0.1,
@@ -70,8 +73,10 @@ internal fn Person.distances_to_chances(self, edit values: [F64]) {
   proof floats.division_keeps_order(1e-100, @slip_rate, F64(values.size))
   prove least_chance <= by_slip <= 1.0
   prove 0.0 <= by_appeal <= 1.0
+  prove by_slip <= @slip_rate and by_appeal <= 1.0 - @slip_rate
+  prove by_slip + by_appeal <= most_chance
   for place, edit value in values {
-    invariant every chance in values[..place] { by_slip <= chance <= 2.0 }
+    invariant every chance in values[..place] { by_slip <= chance <= most_chance }
     invariant every later in place..values.size { 0.0 <= values[later] <= 1.0 }
 
     value = by_slip + by_appeal * value
@@ -95,10 +100,9 @@ inline fn power(ratio: F64, exponent: Sharpness) -> F64 {
   product
 }
 
-// Whether every pick from a panel has at least its share of the slips. The upper limit is there to
-// rule out an infinity, and leaves room for rounding.
+// Whether every pick from a panel has at least its share of the slips.
 internal spec fn Person.allows_slips(self, chances: [F64]) -> Bool {
   every chance in chances {
-    chance >= @slip_rate / F64(chances.size) and least_chance <= chance <= 2.0
+    chance >= @slip_rate / F64(chances.size) and least_chance <= chance <= most_chance
   }
 }
