@@ -6,7 +6,7 @@ pub module
 import random
 import ./collection
 import ./drafts
-import ./evidence { Evidence }
+import ./evidence { Evidence, is_slip_at_worst, units_per_bit }
 import ./information { Forecast }
 import ./person
 
@@ -88,10 +88,14 @@ pub type Search {
         answer => answer.news(@collection, @options.person, item).surprise_if_guessing
       )
   }
+  claim every pub method {
+    identical(@collection, old @collection) and identical(@options, old @options)
+  }
 
 // Starts a search in which every item is equally likely.
 pub fn Search.new(collection: Collection, options: Options = Options {}) -> Search {
   claim result.answers.is_empty()
+  claim identical(result.collection, collection) and identical(result.options, options)
 
   Search { collection, options, answers: [], evidence: List.filled(collection.size, Evidence {}) }
 }
@@ -102,9 +106,17 @@ pub fn Search.new(collection: Collection, options: Options = Options {}) -> Sear
 pub fn Search.pick(edit self, panel: [Int], closest: Int) fails BadAnswer {
   claim succeeds == (is_panel_of(@collection, panel) and panel.has(closest))
   claim if fails { identical(self, old self) }
+  claim if succeeds { @answers == old @answers + [Answer.picked(panel, closest)] }
 
   // No pick rules an item out, or brings one back.
   claim every item: Int { @is_remaining(item) == (old self).is_remaining(item) }
+
+  // However wrong it is, it sets an item back by no more than the chance of a slip.
+  claim if succeeds {
+    every item in 0..@collection.size {
+      is_slip_at_worst(@surprise(item) - (old self).surprise(item), @options.person, panel.size)
+    }
+  }
 
   check_panel(@collection, panel)
   if not panel.has(closest) { fail :not_on_panel(closest) }
@@ -127,6 +139,7 @@ fn check_panel(collection: Collection, panel: [Int]) fails BadAnswer {
 pub fn Search.reject(edit self, items: [Int]) fails BadAnswer {
   claim succeeds == every item in items { 0 <= item < @collection.size }
   claim if fails { identical(self, old self) }
+  claim if succeeds { @answers == old @answers + [Answer.rejected(items)] }
   claim if succeeds {
     every item: Int {
       @is_remaining(item) == ((old self).is_remaining(item) and not items.has(item))
@@ -182,7 +195,12 @@ fn mark(edit flags: [Bool], items: [Int]) {
 pub fn Search.probabilities(self) -> List<F64> {
   claim result.size == @collection.size
   claim every item, probability in result {
-    if @is_remaining(item) { probability > 0.0 } else { probability == 0.0 }
+    if @is_remaining(item) { 0.0 < probability <= 1.0 } else { probability == 0.0 }
+  }
+
+  // This is far above the floor for a share that's too small for a float, so it's the item's own.
+  claim every item, probability in result {
+    if @is_remaining(item) and @trails_by_at_most(item, bits: 900) { probability >= 1e-300 }
   }
 
   evidence.probabilities(@evidence, @remaining())
@@ -269,11 +287,28 @@ fn Search.information(self, panel: [Int], probabilities: [F64]) -> Bits {
   forecast.information()
 }
 
+// A search is settled by its answers, so it makes no difference what was undone along the way.
+pub proof fn answers_settle_a_search(a: Search, b: Search) {
+  require identical(a.collection, b.collection), identical(a.options, b.options)
+  require a.answers == b.answers
+  claim identical(a, b)
+}
+
 // The claims above are written in these terms.
 
 // Whether an item is in the collection, and no answer rejects it.
 pub spec fn Search.is_remaining(self, item: Int) -> Bool {
   0 <= item < @collection.size and every answer in @answers { not answer.rejects(item) }
+}
+
+// How unlikely the picks would be if this were the wanted item, in units of 2^-24 bits.
+pub spec fn Search.surprise(self, item: Int) -> Int { @evidence.get(item)?.surprise else 0 }
+
+// Whether the picks make an item at least 2^-bits times as likely as each one that remains.
+pub spec fn Search.trails_by_at_most(self, item: Int, bits: Int) -> Bool {
+  every other in 0..@collection.size {
+    if @is_remaining(other) { @surprise(item) - @surprise(other) <= bits * units_per_bit }
+  }
 }
 
 pub spec fn Answer.rejects(self, item: Int) -> Bool { self is :rejected(items) and items.has(item) }

@@ -2,6 +2,21 @@
 
 import ./closest { Answer, Search }
 
+// An item that isn't already hopelessly far behind has a share of its own after any pick.
+pub fn pick_then_probabilities(edit search: Search, panel: [Int], closest: Int) -> List<F64> {
+  claim if succeeds { result.size == search.collection.size }
+  claim if succeeds {
+    every item, probability in result {
+      if (old search).is_remaining(item) and (old search).trails_by_at_most(item, bits: 500) {
+        probability >= 1e-300
+      }
+    }
+  }
+
+  search.pick(panel, closest)
+  search.probabilities()
+}
+
 // Undoing a pick restores every part of the search.
 pub fn pick_then_undo(edit search: Search, panel: [Int], closest: Int) {
   claim identical(search, old search)
