@@ -170,7 +170,7 @@ pub fn Search.undo(edit self) -> Answer? {
 // Returns the items that haven't been rejected, in the collection's order.
 pub fn Search.remaining(self) -> List<Int> {
   claim every item: Int { result.has(item) == @is_remaining(item) }
-  claim has_no_repeats(result)
+  claim has_no_repeats(result) and result.sorted((a, b) => a < b)
 
   var is_rejected = List.filled(@collection.size, false)
   for at, answer in @answers {
@@ -210,6 +210,20 @@ pub fn Search.probabilities(self) -> List<F64> {
 pub fn Search.favorites(self, count: Size) -> List<Favorite> {
   claim result.size == min(count, @remaining().size)
   claim every favorite in result { @is_remaining(favorite.item) and favorite.probability > 0.0 }
+  claim every favorite in result {
+    identical(favorite.probability, @probabilities()[favorite.item])
+  }
+
+  claim result.all_distinct(favorite => favorite.item)
+  claim every later in 0..result.size {
+    every earlier in 0..later { @ranks_above(result[earlier].item, result[later].item) }
+  }
+
+  // No item is passed over for a worse one.
+  claim every item in @remaining() {
+    (any favorite in result { favorite.item == item })
+      or every favorite in result { @ranks_above(favorite.item, item) }
+  }
 
   probabilities = @probabilities()
   var items = @remaining()
@@ -221,6 +235,17 @@ pub fn Search.favorites(self, count: Size) -> List<Favorite> {
 // person judges closeness differently from the model. The search can go on, and later answers may
 // clear the warning.
 pub fn Search.warning(self) -> Warning? {
+  claim (result == :all_rejected) == @remaining().is_empty()
+  claim if not @remaining().is_empty() {
+    (result is none)
+      == (evidence.odds_of_guessing(@evidence, @remaining()) * @options.false_alarm_rate < 1.0)
+  }
+
+  // Nobody is told that their picks don't fit before they've made one.
+  claim if result == :nothing_fits {
+    any answer in @answers { answer is :picked(_, _) }
+  }
+
   remaining = @remaining()
   if remaining.is_empty() { return :all_rejected }
 
@@ -303,6 +328,11 @@ pub spec fn Search.is_remaining(self, item: Int) -> Bool {
 
 // How unlikely the picks would be if this were the wanted item, in units of 2^-24 bits.
 pub spec fn Search.surprise(self, item: Int) -> Int { @evidence.get(item)?.surprise else 0 }
+
+// Whether the picks favor one item over another, or they tie and it's the earlier.
+pub spec fn Search.ranks_above(self, item: Int, other: Int) -> Bool {
+  @surprise(item) < @surprise(other) or (@surprise(item) == @surprise(other) and item < other)
+}
 
 // Whether the picks make an item at least 2^-bits times as likely as each one that remains.
 pub spec fn Search.trails_by_at_most(self, item: Int, bits: Int) -> Bool {

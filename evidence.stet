@@ -148,11 +148,17 @@ pub fn probabilities(evidence: [Evidence], items: [Int]) -> List<F64> {
 // that starts at 1. So by Ville's inequality, its chance of ever reaching x is at most 1 / x.
 pub fn odds_of_guessing(evidence: [Evidence], items: [Int]) -> F64 {
   proved require covers(evidence, items) and not items.is_empty()
+  claim result >= 0.0  // A NaN would turn the warning off.
+  claim if are_even(evidence, items) { result == 1.0 }
 
   // Both totals are scaled alike, so that the one that divides is at least 1.
   least = least_surprise(evidence, items)
   var guessing = 0.0, following = 0.0
-  for item in items {
+  for at, item in items {
+    invariant guessing >= 0.0 and 0.0 <= following <= 1e20
+    invariant if (any done in items[..at] { evidence[done].surprise == least }) { following >= 1.0 }
+    invariant if are_even(evidence, items) { identical(guessing, following) }
+
     guessing += chance_of(evidence[item].surprise_if_guessing - least)
     following += chance_of(evidence[item].surprise - least)
   }
@@ -176,6 +182,13 @@ pub spec fn Evidence.is_valid(self) -> Bool { @surprise >= 0 and @surprise_if_gu
 pub spec fn covers(evidence: [Evidence], items: [Int]) -> Bool {
   items.all_distinct(item => item)
     and every item in items { 0 <= item < evidence.size and evidence[item].is_valid() }
+}
+
+// Whether guessing explains the picks just as well as the model does, for each of these items.
+pub spec fn are_even(evidence: [Evidence], items: [Int]) -> Bool {
+  every item in items {
+    evidence[item].surprise_if_guessing == evidence[item].surprise
+  }
 }
 
 // Whether an item is at least 2^-900 times as likely as each of the others.
