@@ -3,6 +3,8 @@
 
 pub module
 
+must only panic explicitly
+
 import random
 import ./collection
 import ./drafts
@@ -185,6 +187,7 @@ pub fn Search.remaining(self) -> List<Int> {
 }
 
 fn mark(edit flags: [Bool], items: [Int]) {
+  proved require every item in items { 0 <= item < flags.size }
   claim every item, flag in flags { flag == ((old flags)[item] or items.has(item)) }
 
   for item in items { flags[item] = true }
@@ -300,10 +303,13 @@ pub fn Search.expected_information(self, panel: [Int]) -> Bits fails BadAnswer {
 
 fn Search.information(self, panel: [Int], probabilities: [F64]) -> Bits {
   proved require probabilities.size == @collection.size
+  proved require every probability in probabilities { 0.0 <= probability <= 1.0 }
   proved require every shown in panel { @collection.has(shown) }
 
   var forecast = Forecast(panel.size), chances = List.filled(panel.size, 0.0)
   for wanted, probability in probabilities {
+    invariant forecast.panel_size() == panel.size
+
     if probability == 0.0 { continue }
     @options.person.fill_chances(edit chances, @collection, panel, wanted)
     forecast.add(probability, chances)

@@ -1,7 +1,5 @@
 // The items to search among, and how far apart they are. An item is known by its position, from 0.
 
-must only panic explicitly
-
 import ./floats
 
 // A copy shares the numbers, so many searches can use one collection.

@@ -14,12 +14,15 @@ const spare_sample = 320
 type Sample {
   items: List<Int>,
   probabilities: List<F64>,
+  candidate_count: Size,
 
   // For each item, how far each candidate is from it.
   distances: List<List<F64>>,
 }
+  claim @candidate_count <= @items.size
+  claim @probabilities.size == @distances.size and are_probabilities(@probabilities)
   claim every row in @distances {
-    every distance in row { distance >= 0.0 }
+    row.size == @candidate_count and every distance in row { distance >= 0.0 }
   }
 
 // Returns up to `count` different panels of the remaining items, each in the collection's order.
@@ -32,7 +35,8 @@ pub fn propose(
   count: Size,
   edit rng: Rng,
 ) -> List<List<Int>> {
-  proved require remaining.all_distinct(item => item)
+  proved require probabilities.size == collection.size and can_draw(remaining, probabilities)
+  claim result.size <= max(count, 1)
   claim if count > 0 { result.size > 0 }
   claim every panel in result {
     panel.size == min(panel_size, remaining.size) and is_choice_from(remaining, panel)
@@ -43,11 +47,13 @@ pub fn propose(
   (items, shares) = draw(remaining, probabilities, panel_size + spare_sample, edit rng)
   candidates = items.first_items(panel_size + spare_candidates)
   distances = items.map(wanted => candidates.map(shown => collection.distance(wanted, shown)))
-  sample = Sample { items, probabilities: shares, distances }
+  sample = Sample { items, probabilities: shares, candidate_count: candidates.size, distances }
 
   // The first draft starts from the items that were drawn first, and the others start at random.
   var lineup = List.filled_by(candidates.size, candidate => candidate), panels = List<List<Int>>()
-  for _ in 0..count {
+  for draft in 0..count {
+    invariant panels.size <= draft
+    invariant sample.are_candidates(lineup)
     invariant lineup.size == candidates.size and lineup.all_distinct(candidate => candidate)
 
     sample.improve(edit lineup, panel_size, person)
@@ -67,23 +73,38 @@ fn draw(
   count: Size,
   edit rng: Rng,
 ) -> (List<Int>, List<F64>) {
-  proved require remaining.all_distinct(item => item)
+  proved require can_draw(remaining, probabilities)
   claim result.0.size == min(count, remaining.size) and is_choice_from(remaining, result.0)
+  claim result.1.size == result.0.size and are_probabilities(result.1)
 
-  priorities = probabilities.map(probability => probability / (1.0 - rng.float()))
+  var priorities = List<F64>()
+  for at, probability in probabilities {
+    invariant priorities.size == at and every priority in priorities { 0.0 <= priority <= 1e17 }
+
+    priorities.push(probability / (1.0 - rng.float()))
+  }
+
   var items = copy remaining
   items.sort_by(item => -priorities[item])
   cutoff = if items.size > count { priorities[items[count]] } else { 0.0 }
   items.truncate(count)
 
   weights = items.map(item => max(probabilities[item], cutoff))
-  total = weights.sum()
+  prove every weight in weights { 0.0 < weight <= 1e17 }
+  var total = 0.0
+  for at, weight in weights {
+    invariant 0.0 <= total <= 1e35 and every earlier in weights[..at] { earlier <= total }
+
+    total += weight
+  }
+
   (items, weights.map(weight => weight / total))
 }
 
 // The lineup holds every candidate, and its first few are the panel. This tries each of the others
 // in each place on the panel, and keeps the swaps that help.
 fn Sample.improve(self, edit lineup: [Int], panel_size: Size, person: Person) {
+  proved require panel_size <= lineup.size and @are_candidates(lineup)
   claim is_permutation(lineup, old lineup)
 
   var best = @information(lineup[..panel_size], person)
@@ -99,14 +120,19 @@ fn Sample.improve(self, edit lineup: [Int], panel_size: Size, person: Person) {
 // Returns the items that these candidates stand for, in the collection's order.
 fn Sample.items_of(self, panel: [Int]) -> List<Int> {
   proved require @items.all_distinct(item => item) and panel.all_distinct(candidate => candidate)
+  proved require @are_candidates(panel)
   claim result.size == panel.size and is_choice_from(@items, result)
 
   panel.map(candidate => @items[candidate]).sorted()
 }
 
 fn Sample.information(self, panel: [Int], person: Person) -> F64 {
+  proved require @are_candidates(panel)
+
   var forecast = Forecast(panel.size), values = List.filled(panel.size, 0.0)
   for row, distances in @distances {
+    invariant forecast.panel_size() == panel.size
+
     for place, candidate in panel {
       invariant every distance in values[..place] { distance >= 0.0 }
 
@@ -123,4 +149,19 @@ fn Sample.information(self, panel: [Int], person: Person) -> F64 {
 // Whether each chosen item is one of these, and none is chosen twice.
 spec fn is_choice_from(items: [Int], chosen: [Int]) -> Bool {
   chosen.all_distinct(item => item) and every item in chosen { items.has(item) }
+}
+
+// Whether these are different items, and each has a probability above 0.
+spec fn can_draw(items: [Int], probabilities: [F64]) -> Bool {
+  items.all_distinct(item => item)
+    and are_probabilities(probabilities)
+    and every item in items { 0 <= item < probabilities.size and probabilities[item] > 0.0 }
+}
+
+spec fn are_probabilities(values: [F64]) -> Bool {
+  every value in values { 0.0 <= value <= 1.0 }
+}
+
+spec fn Sample.are_candidates(self, lineup: [Int]) -> Bool {
+  every candidate in lineup { 0 <= candidate < @candidate_count }
 }

@@ -3,8 +3,6 @@
 // It's kept as whole numbers that are added up, and not as floats that are multiplied. So a pick
 // can be taken back exactly, and an item that falls far behind can still catch up.
 
-must only panic explicitly
-
 import ./collection { Collection }
 import ./floats
 import ./person { Person, least_chance, most_chance }

@@ -20,6 +20,15 @@ pub fn log2_of_chance(chance: F64) -> F64 {
   bits
 }
 
+pub inline fn log2(value: F64) -> F64 {
+  proved require 0.0 < value <= F64.max_value()
+  claim -1074.0 <= result <= 1024.0
+
+  bits = value.log2()
+  if not -1074.0 <= bits <= 1024.0 { panic("log2 is right") }
+  bits
+}
+
 // Returns 2^bits, which may be infinite.
 pub fn exp2(bits: F64) -> F64 {
   proved require not bits.is_nan()

@@ -1,5 +1,8 @@
 // How much a panel's answer is expected to tell us about which item is wanted.
 
+import ./floats
+import ./person { most_chance }
+
 pub type Bits = F64 where it >= 0.0
 
 // A forecast of the answer to one panel, built up from each item that may be wanted.
@@ -10,16 +13,32 @@ pub type Forecast {
   // The entropy that the answer would still have if we knew which item was wanted.
   noise: F64 = 0.0,
 }
+  // These limits only show that nothing becomes infinite or NaN. Each is so large that adding one
+  // more term to it rounds back down.
+  claim every pick in @picks { 0.0 <= pick <= 1e20 }
+  claim -1e58 <= @noise <= 1e58
 
 pub fn Forecast.new(panel_size: Size) -> Forecast {
+  claim result.panel_size() == panel_size
+
   Forecast { picks: List.filled(panel_size, 0.0) }
 }
 
+pub fn Forecast.panel_size(self) -> Size { @picks.size }
+
 // Adds an item that's wanted with this probability, and leads to each pick with these chances.
 pub fn Forecast.add(edit self, probability: F64, chances: [F64]) {
-  require chances.size == @picks.size
+  require chances.size == @panel_size()
+  proved require 0.0 <= probability <= 1.0
+  proved require every chance in chances { 0.0 <= chance <= most_chance }
+  claim @panel_size() == (old self).panel_size()
 
-  for place, chance in chances { @picks[place] += probability * chance }
+  for place, chance in chances {
+    invariant every pick in @picks { 0.0 <= pick <= 1e20 }
+
+    @picks[place] += probability * chance
+  }
+
   @noise += probability * entropy(chances)
 }
 
@@ -32,9 +51,14 @@ pub fn Forecast.information(self) -> Bits {
 }
 
 fn entropy(chances: [F64]) -> F64 {
+  proved require every chance in chances { 0.0 <= chance <= 1e20 }
+  claim -1e41 <= result <= 1e41
+
   var bits = 0.0
   for chance in chances {
-    if chance != 0.0 { bits -= chance * chance.log2() }
+    invariant -1e41 <= bits <= 1e41
+
+    if chance != 0.0 { bits -= chance * floats.log2(chance) }
   }
 
   bits

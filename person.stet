@@ -1,8 +1,6 @@
 // The model of how someone answers. They usually look at the panel and favor what's closest to the
 // item they want, but sometimes they slip, and pick at random.
 
-must only panic explicitly
-
 import ./collection { Collection }
 import ./floats
 
