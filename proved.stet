@@ -1,6 +1,8 @@
 // Rules about several calls in a row. This file is only here for its proofs.
 
-import ./closest { Answer, Search }
+import ./closest { Answer, Collection, Options, Search }
+import ./evidence
+import ./floats
 
 // An item that isn't already hopelessly far behind has a share of its own after any pick.
 pub fn pick_then_probabilities(edit search: Search, panel: [Int], closest: Int) -> List<F64> {
@@ -53,5 +55,57 @@ pub fn reject_then_carry_on(edit search: Search, items: [Int], steps: [Step]) {
       :give(:rejected(others)) => search.reject(others) catch _ { continue }
       :undo => if search.answers.size > kept { _ = search.undo() }
     }
+  }
+}
+
+// Any rows are either accepted or refused, and an accepted collection can start a search. The one
+// panic that's allowed is the check on std's ldexp.
+pub fn start(rows: [List<F64>], are_distances: Bool, options: Options) -> Search {
+  claim never panics except [floats.scaled]
+  claim terminates
+
+  collection = if are_distances {
+    Collection.from_distances(rows)
+  } else {
+    Collection.from_features(rows)
+  }
+
+  Search(collection, options)
+}
+
+pub type Call =
+  | pick(panel: List<Int>, closest: Int)
+  | reject(List<Int>)
+  | undo
+  | remaining
+  | probabilities
+  | favorites(Size)
+  | warning
+  | next_panel
+  | considered_panels
+  | expected_information(List<Int>)
+
+// Every call on a search comes to an end, whatever its arguments. The only panics that are allowed
+// are the checks on std's log2 and exp2, and running out of room after a billion picks.
+pub fn make_any_call(edit search: Search, call: Call) {
+  claim never panics except [
+    floats.log2_of_chance,
+    floats.log2,
+    floats.exp2,
+    evidence.too_many_picks,
+  ]
+  claim terminates
+
+  match call {
+    :pick(panel, closest) => search.pick(panel, closest)
+    :reject(items) => search.reject(items)
+    :undo => _ = search.undo()
+    :remaining => _ = search.remaining()
+    :probabilities => _ = search.probabilities()
+    :favorites(count) => _ = search.favorites(count)
+    :warning => _ = search.warning()
+    :next_panel => _ = search.next_panel()
+    :considered_panels => _ = search.considered_panels()
+    :expected_information(panel) => _ = search.expected_information(panel)
   }
 }
