@@ -78,7 +78,7 @@ fn surprise_of(chance: F64) -> Int {
 fn chance_of(surprise: Int) -> F64 {
   claim result >= 0.0
   claim if surprise >= 0 { result <= 1.0 }
-  claim if surprise <= 0 { result >= 1.0 }
+  claim if surprise == 0 { result == 1.0 }
   claim if surprise <= 900 * units_per_bit { result >= 1e-271 }
 
   prove Int.min_value() <= surprise <= Int.max_value()
@@ -151,17 +151,27 @@ pub fn odds_of_guessing(evidence: [Evidence], items: [Int]) -> F64 {
 
   // Both totals are scaled alike, so that the one that divides is at least 1.
   least = least_surprise(evidence, items)
-  var guessing = 0.0, following = 0.0
-  for at, item in items {
-    invariant guessing >= 0.0 and 0.0 <= following <= 1e20
-    invariant if (any done in items[..at] { evidence[done].surprise == least }) { following >= 1.0 }
-    invariant if are_even(evidence, items) { identical(guessing, following) }
+  guessing = items.map(item => evidence[item].surprise_if_guessing - least)
+  following = items.map(item => evidence[item].surprise - least)
+  prove if are_even(evidence, items) { guessing == following }
+  total_chance(guessing) / total_chance(following)
+}
 
-    guessing += chance_of(evidence[item].surprise_if_guessing - least)
-    following += chance_of(evidence[item].surprise - least)
+fn total_chance(surprises: [Int]) -> F64 {
+  claim result >= 0.0
+  claim if surprises.has(0) { result >= 1.0 }
+  claim if (every surprise in surprises { surprise >= 0 }) { result <= 1e20 }
+
+  var total = 0.0
+  for at, surprise in surprises {
+    invariant total >= 0.0
+    invariant if surprises[..at].has(0) { total >= 1.0 }
+    invariant if (every done in surprises[..at] { done >= 0 }) { total <= 1e20 }
+
+    total += chance_of(surprise)
   }
 
-  guessing / following
+  total
 }
 
 fn least_surprise(evidence: [Evidence], items: [Int]) -> Int {

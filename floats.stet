@@ -39,11 +39,11 @@ pub fn exp2(bits: F64) -> F64 {
   value
 }
 
+// Choosing limits, where `and` and `or` would branch, lets the loops that call this be vectorized.
 pub fn is_plausible_exp2(bits: F64, value: F64) -> Bool {
-  value >= 0.0
-    and (bits > 0.0 or value <= 1.0)
-    and (bits < 0.0 or value >= 1.0)
-    and (bits < -900.0 or value >= 1e-271)
+  least = if bits == 0.0 { 1.0 } else if bits >= -900.0 { 1e-271 } else { 0.0 }
+  most = if bits > 0.0 { F64.infinity() } else { 1.0 }
+  least <= value <= most
 }
 
 // The prover's own rules for rounding don't reach numbers as small as the ones that this is for.
