@@ -201,6 +201,8 @@ pub fn Search.probabilities(self) -> List<F64> {
     if @is_remaining(item) { 0.0 < probability <= 1.0 } else { probability == 0.0 }
   }
 
+  claim @remaining().is_empty() or evidence.are_in_proportion(result, @evidence, @remaining())
+
   // This is far above the floor for a share that's too small for a float, so it's the item's own.
   claim every item, probability in result {
     if @is_remaining(item) and @trails_by_at_most(item, bits: 900) { probability >= 1e-300 }

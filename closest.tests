@@ -48,6 +48,16 @@ test "an item survives any number of wrong picks, and can win back the lead" {
   expect favorite_items(search, 1) == [1]
 }
 
+test "an item that's far behind has its own share, and not the floor" {
+  var search = Search(ruler(2))
+  picks = each(1, 30, 230)
+  for _ in 0..picks { search.pick([0, 1], closest: 0) }
+
+  // Each pick is 19 times likelier from someone who wants item 0.
+  probabilities = search.probabilities()
+  expect (probabilities[1] / probabilities[0] * F64(19).powi(picks)).is_near(1.0, 1e-5)
+}
+
 test "a rejected item's probability goes to the others" {
   var search = Search(ruler(4))
   search.reject([2, 0, 2])

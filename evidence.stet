@@ -76,7 +76,7 @@ fn surprise_of(chance: F64) -> Int {
 }
 
 fn chance_of(surprise: Int) -> F64 {
-  claim result >= 0.0
+  claim result >= 0.0 and identical(result, weight_of(surprise))
   claim if surprise >= 0 { result <= 1.0 }
   claim if surprise == 0 { result == 1.0 }
   claim if surprise <= 900 * units_per_bit { result >= 1e-271 }
@@ -93,6 +93,8 @@ pub fn probabilities(evidence: [Evidence], items: [Int]) -> List<F64> {
     if items.has(item) { 0.0 < share <= 1.0 } else { share == 0.0 }
   }
 
+  claim if not items.is_empty() { are_in_proportion(result, evidence, items) }
+
   // This is far above the floor, so it's the item's own share.
   claim every item in items {
     if is_in_reach(evidence, items, item) { result[item] >= 1e-300 }
@@ -104,6 +106,10 @@ pub fn probabilities(evidence: [Evidence], items: [Int]) -> List<F64> {
   least = least_surprise(evidence, items)
   for at, item in items {
     invariant 0.0 <= total <= 1e20
+    invariant every done in items[..at] {
+      identical(shares[done], weight_of(evidence[done].surprise - least))
+    }
+
     invariant every done in items[..at] {
       0.0 <= shares[done] <= 1.0
         and (evidence[done].surprise - least > 900 * units_per_bit or shares[done] >= 1e-271)
@@ -126,6 +132,10 @@ pub fn probabilities(evidence: [Evidence], items: [Int]) -> List<F64> {
     }
 
     invariant every done in items[..at] {
+      identical(shares[done], max(F64.smallest_normal(), weights[done] / total))
+    }
+
+    invariant every done in items[..at] {
       0.0 < shares[done] <= 1.0 and (weights[done] < 1e-271 or shares[done] >= 1e-300)
     }
 
@@ -136,6 +146,7 @@ pub fn probabilities(evidence: [Evidence], items: [Int]) -> List<F64> {
     shares[item] = max(F64.smallest_normal(), shares[item] / total)
   }
 
+  prove are_scaled(shares, evidence, items, least, total)
   shares
 }
 
@@ -198,6 +209,33 @@ pub spec fn are_even(evidence: [Evidence], items: [Int]) -> Bool {
     evidence[item].surprise_if_guessing == evidence[item].surprise
   }
 }
+
+// Whether each of these items' shares is in proportion to the chance of the picks if it's wanted,
+// unless that's too small for a float.
+pub spec fn are_in_proportion(shares: [F64], evidence: [Evidence], items: [Int]) -> Bool {
+  any least: Int {
+    any total: F64 { are_scaled(shares, evidence, items, least, total) }
+  }
+}
+
+spec fn are_scaled(
+  shares: [F64],
+  evidence: [Evidence],
+  items: [Int],
+  least: Int,
+  total: F64,
+) -> Bool {
+  1.0 <= total <= 1e20 and every item in items {
+    0 <= item < min(shares.size, evidence.size)
+      and 0 <= evidence[item].surprise - least <= Int.max_value()
+      and identical(
+        shares[item],
+        max(F64.smallest_normal(), weight_of(evidence[item].surprise - least) / total),
+      )
+  }
+}
+
+spec fn weight_of(surprise: Int) -> F64 { (-F64(surprise) / F64(units_per_bit)).exp2() }
 
 // Whether an item is at least 2^-900 times as likely as each of the others.
 pub spec fn is_in_reach(evidence: [Evidence], items: [Int], item: Int) -> Bool {

@@ -32,7 +32,7 @@ pub inline fn log2(value: F64) -> F64 {
 // Returns 2^bits, which may be infinite.
 pub fn exp2(bits: F64) -> F64 {
   proved require not bits.is_nan()
-  claim is_plausible_exp2(bits, result)
+  claim identical(result, bits.exp2()) and is_plausible_exp2(bits, result)
 
   value = bits.exp2()
   if not is_plausible_exp2(bits, value) { panic("exp2 is right") }
