@@ -9,6 +9,11 @@ fn favorite_items(search: Search, count: Size) -> List<Int> {
   search.favorites(count).map(favorite => favorite.item)
 }
 
+test "the default options are the ones in README.md" {
+  person = Person { slip_rate: 0.1, sharpness: 6 }
+  expect Options {} == Options { panel_size: 4, person, false_alarm_rate: 0.05, drafts: 6, seed: 0 }
+}
+
 test "every item starts out equally likely" {
   search = Search(ruler(4))
   expect search.probabilities() == [0.25, 0.25, 0.25, 0.25]
@@ -108,6 +113,15 @@ test "a panel that divides the items evenly tells the most" {
   expect search.expected_information([1, 6]) > search.expected_information([0, 2])
   expect search.expected_information([3]).is_near(0.0, 1e-12)
   expect search.expected_information([3, 3]) fails :shown_twice(3)
+}
+
+test "even a very unlikely item counts toward a panel's information" {
+  var search = Search(ruler(2))
+  for _ in 0..8 { search.pick([0, 1], closest: 0) }
+
+  // For a small probability, this is how far its picks of 5% and 95% diverge from the favorite's.
+  expected = search.probabilities()[1] * 0.9 * F64(19).log2()
+  expect (search.expected_information([0, 1]) / expected).is_near(1.0, 1e-4)
 }
 
 fn next_items(search: Search) -> List<Int> { search.next_panel()?.items else [] }

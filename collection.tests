@@ -6,6 +6,19 @@ test "features are compared by straight-line distance, whatever their unit" {
   expect (corners.distance(0, 1) / corners.distance(0, 2)).is_near(5.0, 1e-12)
 }
 
+test "every feature counts, however many there are" {
+  width = each(1, 5, 64, 513)
+  origin = List.filled(width, 0.0)
+  steps =
+    List.filled_by(width, axis => List.filled_by(width, at => if at == axis { 1.0 } else { 0.0 }))
+  points = Collection.from_features([origin, List.filled(width, 1.0)] + steps)
+
+  diagonal = points.distance(0, 1)
+  for step in 2..points.size {
+    expect (diagonal / points.distance(step, 0)).is_near(F64(width).sqrt(), 1e-12)
+  }
+}
+
 test "items may all be the same" {
   expect Collection.from_features([[0.0], [0.0]]).distance(0, 1) == 0.0
 }
