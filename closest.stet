@@ -310,8 +310,6 @@ fn Search.information(self, panel: [Int], probabilities: [F64]) -> Bits {
 
   var forecast = Forecast(panel.size), chances = List.filled(panel.size, 0.0)
   for wanted, probability in probabilities {
-    invariant forecast.panel_size() == panel.size
-
     if probability == 0.0 { continue }
     @options.person.fill_chances(edit chances, @collection, panel, wanted)
     forecast.add(probability, chances)

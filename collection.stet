@@ -85,11 +85,7 @@ fn flattened(rows: [List<F64>], width: Size) -> List<F64> fails BadCollection {
 
   var values = List<F64>()
   for item, row in rows {
-    invariant values.size == item * width and are_finite(values)
     invariant holds_rows(values, rows[..item], width)
-    invariant if (every earlier in rows[..item] { are_distances(earlier) }) {
-      are_distances(values)
-    }
 
     if row.size != width { fail :wrong_length(item) }
     if row.any(value => not value.is_finite()) { fail :not_finite(item) }

@@ -131,13 +131,7 @@ fn Sample.information(self, panel: [Int], person: Person) -> F64 {
 
   var forecast = Forecast(panel.size), values = List.filled(panel.size, 0.0)
   for row, distances in @distances {
-    invariant forecast.panel_size() == panel.size
-
-    for place, candidate in panel {
-      invariant every distance in values[..place] { distance >= 0.0 }
-
-      values[place] = distances[candidate]
-    }
+    for place, candidate in panel { values[place] = distances[candidate] }
 
     person.distances_to_chances(edit values)
     forecast.add(@probabilities[row], values)

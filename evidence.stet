@@ -54,10 +54,6 @@ pub fn of_pick(
   place = panel.find(closest) else never
   var chances = List.filled(panel.size, 0.0), evidence = List<Evidence>()
   for wanted in 0..collection.size {
-    invariant every news in evidence {
-      news.is_valid() and is_slip_at_worst(news.surprise, person, panel.size)
-    }
-
     person.fill_chances(edit chances, collection, panel, wanted)
     evidence.push(Evidence {
       surprise: surprise_of(chances[place]),
@@ -81,7 +77,6 @@ fn chance_of(surprise: Int) -> F64 {
   claim if surprise == 0 { result == 1.0 }
   claim if surprise <= 900 * units_per_bit { result >= 1e-271 }
 
-  prove Int.min_value() <= surprise <= Int.max_value()
   floats.exp2(-F64(surprise) / F64(units_per_bit))
 }
 
@@ -177,7 +172,6 @@ fn total_chance(surprises: [Int]) -> F64 {
   for at, surprise in surprises {
     invariant total >= 0.0
     invariant if surprises[..at].has(0) { total >= 1.0 }
-    invariant if (every done in surprises[..at] { done >= 0 }) { total <= 1e20 }
 
     total += chance_of(surprise)
   }

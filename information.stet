@@ -33,11 +33,7 @@ pub fn Forecast.add(edit self, probability: F64, chances: [F64]) {
   proved require every chance in chances { 0.0 <= chance <= most_chance }
   claim @panel_size() == (old self).panel_size()
 
-  for place, chance in chances {
-    invariant every pick in @picks { 0.0 <= pick <= 1e20 }
-
-    @picks[place] += probability * chance
-  }
+  for place, chance in chances { @picks[place] += probability * chance }
 
   @noise += probability * entropy(chances)
 }

@@ -36,11 +36,7 @@ internal fn Person.fill_chances(
   proved require collection.has(wanted) and every shown in panel { collection.has(shown) }
   claim @allows_slips(chances)
 
-  for place, shown in panel {
-    invariant every distance in chances[..place] { distance >= 0.0 }
-
-    chances[place] = collection.distance(wanted, shown)
-  }
+  for place, shown in panel { chances[place] = collection.distance(wanted, shown) }
 
   @distances_to_chances(edit chances)
 }
