@@ -80,23 +80,20 @@ pub type Search {
 }
   claim @evidence.size == @collection.size
   claim every answer in @answers { answer.is_valid_in(@collection) }
-
-  // The evidence is a running total, and always comes to just what the answers say.
-  claim every item, total in @evidence {
-    total.is_valid()
-      and total.surprise
-        == @answers.sum(answer => answer.news(@collection, @options.person, item).surprise)
-      and total.surprise_if_guessing == @answers.sum(
-        answer => answer.news(@collection, @options.person, item).surprise_if_guessing
-      )
-  }
+  claim every total in @evidence { total.is_valid() }
   claim every pub method {
     identical(@collection, old @collection) and identical(@options, old @options)
   }
 
+  // A new search adds up, so every search does. As a plain claim on the type, this couldn't be
+  // proved in a program that imports the package and never calls `pick`.
+  claim every pub method {
+    if (old self).adds_up() { @adds_up() }
+  }
+
 // Starts a search in which every item is equally likely.
 pub fn Search.new(collection: Collection, options: Options = Options {}) -> Search {
-  claim result.answers.is_empty()
+  claim result.answers.is_empty() and result.adds_up()
   claim identical(result.collection, collection) and identical(result.options, options)
 
   Search { collection, options, answers: [], evidence: List.filled(collection.size, Evidence {}) }
@@ -163,6 +160,7 @@ pub fn Search.undo(edit self) -> Answer? {
   answer = try @answers.pop()
   if answer is :picked(panel, closest) {
     news = evidence.of_pick(@collection, @options.person, panel, closest)
+    if not evidence.all_include(@evidence, news) { panic("only what was added is taken back") }
     for item in 0..@evidence.size { @evidence[item] = @evidence[item].minus(news[item]) }
   }
 
@@ -247,7 +245,7 @@ pub fn Search.warning(self) -> Warning? {
   }
 
   // Nobody is told that their picks don't fit before they've made one.
-  claim if result == :nothing_fits {
+  claim if @adds_up() and result == :nothing_fits {
     any answer in @answers { answer is :picked(_, _) }
   }
 
@@ -321,8 +319,18 @@ fn Search.information(self, panel: [Int], probabilities: [F64]) -> Bits {
 // A search is settled by its answers, so it makes no difference what was undone along the way.
 pub proof fn answers_settle_a_search(a: Search, b: Search) {
   require identical(a.collection, b.collection), identical(a.options, b.options)
-  require a.answers == b.answers
+  require a.answers == b.answers, a.adds_up(), b.adds_up()
   claim identical(a, b)
+}
+
+// So undo never takes back more than was added.
+internal proof fn evidence_includes_latest_answer(search: Search) {
+  require search.adds_up()
+  claim if search.answers.last() is some(:picked(panel, closest)) {
+    if known_news(search.collection, search.options.person, panel, closest) returns some(news) {
+      every item, total in search.evidence { total.includes(news[item]) }
+    }
+  }
 }
 
 // The claims above are written in these terms.
@@ -330,6 +338,17 @@ pub proof fn answers_settle_a_search(a: Search, b: Search) {
 // Whether an item is in the collection, and no answer rejects it.
 pub spec fn Search.is_remaining(self, item: Int) -> Bool {
   0 <= item < @collection.size and every answer in @answers { not answer.rejects(item) }
+}
+
+// Whether the running totals of the evidence come to just what the answers say.
+pub spec fn Search.adds_up(self) -> Bool {
+  every item, total in @evidence {
+    total.surprise
+        == @answers.sum(answer => answer.news(@collection, @options.person, item).surprise)
+      and total.surprise_if_guessing == @answers.sum(
+        answer => answer.news(@collection, @options.person, item).surprise_if_guessing
+      )
+  }
 }
 
 // How unlikely the picks would be if this were the wanted item, in units of 2^-24 bits.
@@ -368,20 +387,20 @@ spec fn Answer.news(self, collection: Collection, person: Person, item: Int) -> 
   claim result.is_valid()
 
   :picked(panel, closest) = self else return Evidence {}
-  if not @is_valid_in(collection) or not collection.has(item) { return Evidence {} }
+  if not collection.has(item) { return Evidence {} }
   news = known_news(collection, person, panel, closest) else return Evidence {}
   news[item]
 }
 
-// To a proof, this is none if the call would panic.
+// Only proofs call this, and to them it's none if the call would panic. It tests its arguments,
+// since a `proved require` here can't be proved in a program that imports the package.
 fn known_news(
   collection: Collection,
   person: Person,
   panel: [Int],
   closest: Int,
 ) -> List<Evidence>? {
-  proved require panel.has(closest) and every shown in panel { collection.has(shown) }
-
+  if not panel.has(closest) or not panel.all(shown => collection.has(shown)) { return none }
   evidence.of_pick(collection, person, panel, closest)
 }
 

@@ -30,12 +30,28 @@ pub fn Evidence.plus(self, other: Evidence) -> Evidence {
 pub fn too_many_picks() -> never { panic("the search has more picks than it can add up") }
 
 pub fn Evidence.minus(self, other: Evidence) -> Evidence {
-  proved require @is_valid() and other.is_valid()
+  proved require other.is_valid() and @includes(other)
+  claim result.is_valid()
 
   Evidence {
     surprise: @surprise - other.surprise,
     surprise_if_guessing: @surprise_if_guessing - other.surprise_if_guessing,
   }
+}
+
+pub fn Evidence.includes(self, other: Evidence) -> Bool {
+  @surprise >= other.surprise and @surprise_if_guessing >= other.surprise_if_guessing
+}
+
+pub fn all_include(totals: [Evidence], news: [Evidence]) -> Bool {
+  require totals.size == news.size
+  claim result == every item, total in totals { total.includes(news[item]) }
+
+  for item, total in totals {
+    if not total.includes(news[item]) { return false }
+  }
+
+  true
 }
 
 // Returns what one pick says about each item in the collection.

@@ -88,6 +88,7 @@ pub type Call =
 // Every call on a search comes to an end, whatever its arguments. The only panics that are allowed
 // are the checks on std's log2 and exp2, and running out of room after a billion picks.
 pub fn make_any_call(edit search: Search, call: Call) {
+  proved require search.adds_up()
   claim never panics except [
     floats.log2_of_chance,
     floats.log2,
@@ -96,8 +97,9 @@ pub fn make_any_call(edit search: Search, call: Call) {
   ]
   claim terminates
 
+  proof closest.evidence_includes_latest_answer(search)
   match call {
-    :pick(panel, closest) => search.pick(panel, closest)
+    :pick(panel, picked) => search.pick(panel, picked)
     :reject(items) => search.reject(items)
     :undo => _ = search.undo()
     :remaining => _ = search.remaining()
