@@ -60,26 +60,42 @@ Someone who wants an item picks each of a panel's items in proportion to 1 / dis
 | `panel_size` | 4 | At least 2. |
 | `person: Person { slip_rate }` | 0.1 | From 1e-100 to below 1. |
 | `person: Person { sharpness }` | 6 | Lower it if your distances match people's judgment only roughly. If all distances are much alike, as with hundreds of independent features, an answer tells little, so reduce the features first. |
-| `false_alarm_rate` | 0.05 | At most this share of searches are ever warned, averaged over the collection's items, if the answers follow the model. A true warning can take ten or more answers, and comes sooner if shown items are rejected. |
+| `false_alarm_rate` | 0.05 | At most this share of searches are ever warned, averaged over the collection's items, if the picks follow the model and a rejection says only "not this one". A true warning can take ten or more answers, and comes sooner if shown items are rejected. |
 | `drafts` | 6 | How many panels are drafted each time. |
 | `seed` | 0 | The same seed and answers give the same panels. |
 
 With the defaults, a panel took about 30 ms for 1,000 items of 4 features, 100 ms for 100,000 of 16, and 750 ms for a million of 8. Panels of 24 took 700 ms for 10,000 items. bench/main.stet times other sizes.
 
 ## What's proved
-These hold for every call that returns.
-- No pick eliminates an item. An item's probability is above 0 unless it was rejected, and then it's exactly 0. (One that's too small for a float is reported as about 2e-308.)
-- A rejected item is on no panel and among no favorites, whatever is picked, rejected or undone later, unless that rejection itself is undone.
-- Undoing a pick or a rejection restores the whole search exactly.
-- A panel has no repeats, and is as full as the remaining items allow.
-- The offered panel is one of those considered, and none of them has a higher figure for expected information. That the figure is right is only tested.
-- An answer is refused exactly when it names an unknown item, has a panel with a repeat, or picks an item that isn't on its panel. A refused answer changes nothing.
+Each item has a weight, which is the chance of the picks so far if it's the one that's wanted. It's kept as a logarithm, to about 2 parts in 10^8 for each pick.
+
+- **No pick eliminates an item.** A pick multiplies each weight by a chance of at least `slip_rate` divided by the size of its panel. That it's the very chance that the model gives is only tested.
+- **The probabilities are in proportion to the weights.** A rejected item's is exactly 0, and any other is above 0, at most 1, and never NaN. One that's too small for a float is reported as about 2e-308, but only if another item is over 2^900 times as likely. That they add up to one is only tested.
+- **A rejected item is on no panel and among no favorites,** whatever is picked, rejected or undone later, unless that rejection itself is undone.
+- **Undoing a pick or a rejection restores the whole search exactly.** Two searches with the same collection, options and answers are the same, whatever was undone along the way.
+- **A panel has no repeats,** and is as full as the remaining items allow.
+- **The offered panel is one of those considered,** and none of them has a higher figure for expected information. The figure is never negative or NaN. That it's right, and that the panels considered are good ones, is only tested.
+- **The favorites are the remaining items with the most weight,** best first, each once and with its own probability. Ties go to the earlier item.
+- **The warning is `:all_rejected` exactly when no item remains.** Otherwise it's `:nothing_fits` exactly when the odds of guessing reach 1 / `false_alarm_rate`. Those odds are never NaN, and give no warning before the first pick. That they're right is only tested, and so is the rate of false alarms.
+- **An answer is refused exactly when** it names an unknown item, has a panel with a repeat, or picks an item that isn't on its panel. A refused answer changes nothing, and any other is added to `answers`.
+- **A collection is refused exactly when** it has no numbers, a row of the wrong length or a number that isn't finite, or is a table with a negative distance or anything but 0 on its diagonal. A table's distances are read back as they were given, and no distance is negative or NaN.
+- **Making a collection or a search always comes to an end, and so does every call on a search.** None of them can panic, except as the next section says.
+
+The proofs are about calls that get past those checks, and don't run out of memory. They take std's sorts and random numbers as given. They also take `log2` and `exp2` as they are, so a weight and its logarithm agree only as far as those two are right.
+
+## What's checked at run time
+Each of these panics if it fails.
+- An option has to be in its range, and an item given to `Collection.distance` has to be in the collection.
+- The prover can't follow std's `log2`, `exp2` and `ldexp`, so floats.stet checks on every call that their results are in the ranges that the proofs need. No input is known to fail those checks.
+- The logarithm of a weight has to fit in 64 bits. It takes over a billion picks in one search to outgrow that.
+
+Undo also checks that it takes back only what was added, but that's proved to pass.
 
 ## What's only tested
-- The probabilities, the order of the favorites, the expected information and the warning agree with a plain model of Bayes' rule.
-- One pick leaves every item at least `slip_rate / panel_size` of its probability.
-- On a few collections of 16, the offered panel is within 2% of the best of all panels.
-- Simulated people find their item, or are warned when it's missing, and false alarms stay within their rate on a collection of two.
-- Distances are worked out correctly, bad collections are refused, and odd input causes no panic.
-
-An option outside its range, or an unknown item given to `Collection.distance`, is checked at run time and panics.
+- The probabilities, the expected information and the warning agree with a plain model of Bayes' rule, and the favorites' probabilities never rise down the list.
+- The drafts follow the caller's `person`, `seed` and `drafts`, and read a table that isn't symmetric the right way round.
+- On a few collections of 16, the offered panel is within 2% of the best of all panels. In two searches of 1,200 items, where drafts are judged on a sample, it's within 10% of a panel found by trying every item in every place, and within 2% on average. With more features it can fall further short: a trial with 12 found gaps of up to 13%.
+- False alarms stay within their rate, over every way that the first 5 to 12 picks can go on collections of 2, 6 and 9. On the larger two, that includes people who reject the panel, the favorite, or the item that's farthest from theirs.
+- Simulated people find their item, or are warned when it's missing.
+- Straight-line distances are worked out correctly, and each refusal gives the right reason.
+- A program that imports the package passes `stet prove`, and the example above finds its item.
