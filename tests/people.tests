@@ -49,6 +49,26 @@ test "people whose item isn't there are warned" {
   expect outcomes.all(outcome => outcome.was_warned)
 }
 
+test "someone who wants the one unusual item, and never slips, finds it with no warning" {
+  var rng = random.new(1)
+  points =
+    Collection.from_features(List.filled_by(10_000, _ => point(edit rng)) + [[5.0, 5.0, 5.0]])
+  wanted = points.size - 1
+
+  var search = Search(points, Options { drafts: 2 })
+  for _ in 0..20 {
+    shown = search.next_panel()?.items else panic("20 panels can't use up the items")
+    if shown.has(wanted) { return }
+
+    nearest = shown.min_by(item => points.distance(wanted, item)) else panic("it has 4")
+    search.pick(shown, nearest)
+    search.reject(shown)
+    expect search.warning() is none
+  }
+
+  panic("the item wasn't shown in 20 panels")
+}
+
 // Returns the chance of a warning within this many more picks, by trying every pick. Each item has
 // a share: the chance that it's wanted, and that the picks so far were made.
 fn chance_of_warning(search: Search, shares: [F64], picks_left: Int) -> F64 {
