@@ -249,6 +249,11 @@ pub fn Search.warning(self) -> Warning? {
     any answer in @answers { answer is :picked(_, _) }
   }
 
+  // Nor while a remaining item fits them, however many other items there are.
+  claim if (any item in @remaining() { evidence.beats_guessing(@evidence, item) }) {
+    result is none
+  }
+
   remaining = @remaining()
   if remaining.is_empty() { return :all_rejected }
 

@@ -220,6 +220,13 @@ pub spec fn are_even(evidence: [Evidence], items: [Int]) -> Bool {
   }
 }
 
+// Whether the picks are at least as likely from someone who wants this item as from someone who
+// guesses half the time, whichever item the guesser wants.
+pub spec fn beats_guessing(evidence: [Evidence], item: Int) -> Bool {
+  0 <= item < evidence.size
+    and every other in evidence { evidence[item].surprise <= other.surprise_if_guessing }
+}
+
 // Whether each of these items' shares is in proportion to the chance of the picks if it's wanted,
 // unless that's too small for a float.
 pub spec fn are_in_proportion(shares: [F64], evidence: [Evidence], items: [Int]) -> Bool {

@@ -1,7 +1,7 @@
-// Works out the exact chance of a false alarm, by trying every item that may be wanted and every
-// pick from the panels that are offered.
+// Works out the exact chance of a false alarm, by trying every pick from the panels that are
+// offered.
 
-import closest { Collection, Options, Person, Search }
+import closest { Collection, FalseAlarmRate, Options, PanelSize, Person, Search }
 import random
 
 const slip_rate = 0.2
@@ -45,16 +45,40 @@ fn chance_of_warning(search: Search, wanted: Int, habit: Habit, panels_left: Int
   total
 }
 
-test "false alarms stay within their rate, whatever someone's habit of rejecting items" {
+fn square(size: Size) -> List<List<F64>> {
+  var rng = random.new(1)
+  List.filled_by(size, _ => [rng.float(), rng.float()])
+}
+
+fn search_among(
+  rows: [List<F64>],
+  panel_size: PanelSize,
+  false_alarm_rate: FalseAlarmRate,
+) -> Search {
+  person = Person { slip_rate, sharpness }
+  Search(Collection.from_features(rows), Options {
+    panel_size,
+    person,
+    false_alarm_rate,
+    drafts: 1,
+  })
+}
+
+test "false alarms stay within their rate for each item, whatever someone's habit of rejecting" {
   (size, panel_size, panels) = each((6, 2, 6), (9, 3, 5))
   false_alarm_rate = each(0.2, 0.5)
   habit = each(Habit.all)
 
-  var rng = random.new(1)
-  points = Collection.from_features(List.filled_by(size, _ => [rng.float(), rng.float()]))
-  person = Person { slip_rate, sharpness }
-  search = Search(points, Options { panel_size, person, false_alarm_rate, drafts: 1 })
-
+  search = search_among(square(size), panel_size, false_alarm_rate)
   by_item = List.filled_by(size, wanted => chance_of_warning(search, wanted, habit, panels))
-  expect 0.0 < by_item.sum() / F64(size) <= false_alarm_rate
+  expect by_item.sum() > 0.0
+  for chance in by_item { expect chance <= false_alarm_rate }
+}
+
+test "false alarms stay within their rate for an item that's unlike the rest" {
+  false_alarm_rate = each(0.2, 0.5)
+  habit = each(Habit.all)
+
+  search = search_among(square(100) + [[20.0, 20.0]], panel_size: 3, false_alarm_rate)
+  expect chance_of_warning(search, wanted: 100, habit, panels_left: 6) <= false_alarm_rate
 }
