@@ -3,7 +3,8 @@
 ## Open questions about the spec
 - **Can a rejection be undone?** The spec says that a rejected item never returns, and also that undoing an answer restores the earlier state exactly. Here a rejection is an answer, so undoing that very rejection brings the item back. Nothing else does.
 - **What makes two items close?** The spec doesn't say. The caller gives either a row of numbers for each item, or the distance between each pair.
-- **When do the answers "fit nothing"?** The spec gives no test. Here it's when every item has been rejected, or when the picks are 20 times likelier (by default) from someone who guesses half the time than from someone who wants a remaining item and follows the model.
+- **When do the answers "fit nothing"?** The spec gives no test. Here it's when every item has been rejected, or when, for each item that remains, the picks are 20 times likelier (by default) from someone who guesses half the time than from someone who wants that item and follows the model. Judging the items together would warn in about two thirds as many answers, but would nearly always warn someone who wants an unusual item in a large collection.
+- **Should the search notice a missing item that has a close neighbor?** Picks that all point to one item count as fitting it, so until it's rejected there's seldom a warning. Noticing sooner would need a new kind of answer, such as "none of these is close".
 
 ## Rules that must always hold
 1. A wrong pick never loses my item. Only rejecting it takes its probability to zero.
@@ -12,7 +13,7 @@
 4. A panel never shows me the same item twice.
 5. The panel that I'm offered tells the search at least as much, on average, as any other that it considered.
 6. The probabilities add up to one, and follow from my answers by Bayes' rule.
-7. I'm warned when my answers fit nothing in the collection, and seldom when they do fit.
+7. I'm warned when my answers fit nothing in the collection, and seldom when they do fit, however unusual my item is.
 
 ## Other rules that a user would notice
 - Picking an item doesn't say that it's the one, and showing an item doesn't say that it isn't. The caller decides when the search is over.

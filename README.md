@@ -60,9 +60,11 @@ Someone who wants an item picks each of a panel's items in proportion to 1 / dis
 | `panel_size` | 4 | At least 2. |
 | `person: Person { slip_rate }` | 0.1 | From 1e-100 to below 1. |
 | `person: Person { sharpness }` | 6 | Lower it if your distances match people's judgment only roughly. If all distances are much alike, as with hundreds of independent features, an answer tells little, so reduce the features first. |
-| `false_alarm_rate` | 0.05 | At most this share of searches are ever warned, averaged over the collection's items, if the picks follow the model and a rejection says only "not this one". A true warning can take ten or more answers, and comes sooner if shown items are rejected. |
+| `false_alarm_rate` | 0.05 | At most this share of searches are ever warned, whichever item is wanted, if the picks follow the model and that item isn't rejected. |
 | `drafts` | 6 | How many panels are drafted each time. |
 | `seed` | 0 | The same seed and answers give the same panels. |
+
+A true warning takes a while. With 3 features, and each panel rejected, a missing item brought one after about 9 answers among 100 items, 17 among 1,000 and 25 among 10,000. With 64 features, even 60 random picks brought none. **If nothing is rejected, the search usually settles on the item that's nearest to the missing one, with a high probability and no warning.** So ask the person whether the favorite is right, and reject it if it isn't.
 
 With the defaults, a panel took about 30 ms for 1,000 items of 4 features, 100 ms for 100,000 of 16, and 750 ms for a million of 8. Panels of 24 took 700 ms for 10,000 items. bench/main.stet times other sizes.
 
@@ -76,7 +78,7 @@ Each item has a weight, which is the chance of the picks so far if it's the one 
 - **A panel has no repeats,** and is as full as the remaining items allow.
 - **The offered panel is one of those considered,** and none of them has a higher figure for expected information. The figure is never negative or NaN. That it's right, and that the panels considered are good ones, is only tested.
 - **The favorites are the remaining items with the most weight,** best first, each once and with its own probability. Ties go to the earlier item.
-- **The warning is `:all_rejected` exactly when no item remains.** Otherwise it's `:nothing_fits` exactly when the odds of guessing reach 1 / `false_alarm_rate`. Those odds are never NaN, and give no warning before the first pick. That they're right is only tested, and so is the rate of false alarms.
+- **The warning is `:all_rejected` exactly when no item remains.** Otherwise it's `:nothing_fits` exactly when the odds of guessing reach 1 / `false_alarm_rate`. Those odds are never NaN. They give no warning before the first pick, or while a remaining item explains the picks at least as well as anyone who guesses half the time. That they're right, that they ever give a warning, and the rate of false alarms are only tested.
 - **An answer is refused exactly when** it names an unknown item, has a panel with a repeat, or picks an item that isn't on its panel. A refused answer changes nothing, and any other is added to `answers`.
 - **A collection is refused exactly when** it has no numbers, a row of the wrong length or a number that isn't finite, or is a table with a negative distance or anything but 0 on its diagonal. A table's distances are read back as they were given, and no distance is negative or NaN.
 - **Making a collection or a search always comes to an end, and so does every call on a search.** None of them can panic, except as the next section says.
@@ -95,7 +97,7 @@ Undo also checks that it takes back only what was added, but that's proved to pa
 - The probabilities, the expected information and the warning agree with a plain model of Bayes' rule, and the favorites' probabilities never rise down the list.
 - The drafts follow the caller's `person`, `seed` and `drafts`, and read a table that isn't symmetric the right way round.
 - On a few collections of 16, the offered panel is within 2% of the best of all panels. In two searches of 1,200 items, where drafts are judged on a sample, it's within 10% of a panel found by trying every item in every place, and within 2% on average. With more features it can fall further short: a trial with 12 found gaps of up to 13%.
-- False alarms stay within their rate, over every way that the first 5 to 12 picks can go on collections of 2, 6 and 9. On the larger two, that includes people who reject the panel, the favorite, or the item that's farthest from theirs.
-- Simulated people find their item, or are warned when it's missing.
+- False alarms stay within their rate, over every way that the first 6 to 12 picks can go: on a collection of 2, for each item in collections of 6 and 9, and for an item that's unlike 100 others. On all but the first, that includes people who reject the panel, the favorite, or the item that's farthest from theirs.
+- Simulated people who reject each panel that lacks their item find it, or are warned when it's missing.
 - Straight-line distances are worked out correctly, and each refusal gives the right reason.
 - A program that imports the package passes `stet prove`, and the example above finds its item.

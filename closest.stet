@@ -27,8 +27,9 @@ pub data Options {
   panel_size: PanelSize = 4,
   person: Person = Person {},
 
-  // At most this share of searches ever get a warning, when the item is in the collection and the
-  // answers follow the model. A lower rate takes more answers to give a true warning.
+  // At most this share of searches ever get a warning, whichever of the collection's items is
+  // wanted, if the answers follow the model. A lower rate takes more answers to give a true
+  // warning.
   false_alarm_rate: FalseAlarmRate = 0.05,
 
   // How many panels are drafted each time. Each one that's different costs a pass over the items.

@@ -186,8 +186,8 @@ test "one slip brings no warning, but picks that keep contradicting each other d
   for round in 0..10 { search.pick([0, 1], closest: round % 2) }
   expect search.warning() == :nothing_fits
 
-  // With 6 slips, the odds of guessing are 24.6 after 26 good picks, and 18.7 after 27.
-  for _ in 0..20 { search.pick([0, 1], closest: 1) }
+  // With 6 slips, the odds of guessing are 24.1 after 25 good picks, and 18.4 after 26.
+  for _ in 0..19 { search.pick([0, 1], closest: 1) }
   expect search.warning() == :nothing_fits
   search.pick([0, 1], closest: 1)
   expect search.warning() is none

@@ -162,37 +162,47 @@ pub fn probabilities(evidence: [Evidence], items: [Int]) -> List<F64> {
 }
 
 // Returns how many times likelier the picks are from someone who guesses half the time than from
-// someone who follows the model, given that one of these items is wanted. It may be infinite.
+// someone who wants one of these items and follows the model. It's for the item where that's
+// lowest, and may be infinite. The guesser wants either the same item or, just as likely, any item
+// in the collection.
 //
-// For someone who does follow the model, and is as likely to want any item, this is a martingale
-// that starts at 1. So by Ville's inequality, its chance of ever reaching x is at most 1 / x.
+// For someone who does follow the model, their own item's odds are a martingale that starts at 1.
+// So by Ville's inequality, their chance of ever reaching x is at most 1 / x, whichever item it is.
 pub fn odds_of_guessing(evidence: [Evidence], items: [Int]) -> F64 {
   proved require covers(evidence, items) and not items.is_empty()
+  proved require every total in evidence { total.is_valid() }
   claim result >= 0.0  // A NaN would turn the warning off.
-  claim if are_even(evidence, items) { result == 1.0 }
+  claim if (any item in items { beats_guessing(evidence, item) }) { result <= 1.0 }
 
-  // Both totals are scaled alike, so that the one that divides is at least 1.
-  least = least_surprise(evidence, items)
-  guessing = items.map(item => evidence[item].surprise_if_guessing - least)
-  following = items.map(item => evidence[item].surprise - least)
-  prove if are_even(evidence, items) { guessing == following }
-  total_chance(guessing) / total_chance(following)
+  // The mean is taken relative to the likeliest guesser, so that it can't vanish.
+  least = evidence.map(total => total.surprise_if_guessing).min() else never
+  mean = mean_chance(evidence.map(total => total.surprise_if_guessing - least))
+
+  var lowest = F64.infinity()
+  for item in items {
+    total = evidence[item]
+    for_same_item = chance_of(total.surprise_if_guessing - total.surprise)
+    for_any_item = mean * chance_of(least - total.surprise)
+    lowest = min(lowest, (for_same_item + for_any_item) / 2.0)
+  }
+
+  lowest
 }
 
-fn total_chance(surprises: [Int]) -> F64 {
-  claim result >= 0.0
-  claim if surprises.has(0) { result >= 1.0 }
-  claim if (every surprise in surprises { surprise >= 0 }) { result <= 1e20 }
+fn mean_chance(surprises: [Int]) -> F64 {
+  proved require surprises.has(0) and every surprise in surprises { surprise >= 0 }
+  claim 0.0 < result <= 1.0
 
-  var total = 0.0
+  var total = 0.0, count = 0.0
   for at, surprise in surprises {
-    invariant total >= 0.0
+    invariant 0.0 <= total <= count <= 1e20
     invariant if surprises[..at].has(0) { total >= 1.0 }
 
     total += chance_of(surprise)
+    count += 1.0
   }
 
-  total
+  total / count
 }
 
 fn least_surprise(evidence: [Evidence], items: [Int]) -> Int {
@@ -211,13 +221,6 @@ pub spec fn Evidence.is_valid(self) -> Bool { @surprise >= 0 and @surprise_if_gu
 pub spec fn covers(evidence: [Evidence], items: [Int]) -> Bool {
   items.all_distinct(item => item)
     and every item in items { 0 <= item < evidence.size and evidence[item].is_valid() }
-}
-
-// Whether guessing explains the picks just as well as the model does, for each of these items.
-pub spec fn are_even(evidence: [Evidence], items: [Int]) -> Bool {
-  every item in items {
-    evidence[item].surprise_if_guessing == evidence[item].surprise
-  }
 }
 
 // Whether the picks are at least as likely from someone who wants this item as from someone who

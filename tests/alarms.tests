@@ -65,7 +65,7 @@ fn search_among(
 }
 
 test "false alarms stay within their rate for each item, whatever someone's habit of rejecting" {
-  (size, panel_size, panels) = each((6, 2, 6), (9, 3, 5))
+  (size, panel_size, panels) = each((6, 2, 8), (9, 3, 6))
   false_alarm_rate = each(0.2, 0.5)
   habit = each(Habit.all)
 

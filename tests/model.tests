@@ -66,13 +66,17 @@ fn expect_favorites(search: Search, expected: [F64]) {
 }
 
 fn expect_warning(search: Search, answers: [Answer]) {
-  following = List.filled_by(positions.size, item => likelihood(item, answers)).sum()
-  guessing = List.filled_by(positions.size, item => likelihood(item, answers, 0.5)).sum()
-  if following == 0.0 {
+  picks = answers.filter(answer => answer is :picked(_, _))
+  guessing = List.filled_by(positions.size, item => likelihood(item, picks, 0.5))
+  odds = search.remaining().map(item => {
+    (guessing[item] + guessing.sum() / F64(positions.size)) / 2.0 / likelihood(item, answers)
+  })
+
+  if odds.is_empty() {
     expect search.warning() == :all_rejected
-  } else if guessing / following > 2.0001 {
+  } else if odds.all(each => each > 2.0001) {
     expect search.warning() == :nothing_fits
-  } else if guessing / following < 1.9999 {
+  } else if odds.any(each => each < 1.9999) {
     expect search.warning() is none
   }
 }
