@@ -31,6 +31,12 @@ test "a pick updates the probabilities by Bayes' rule" {
   expect search.favorites(1)[0].probability == search.probabilities()[2]
 }
 
+test "one huge feature doesn't stop picks from telling the other items apart" {
+  var search = Search(line([1.0, 2.0, 3.0, each(1e200, F64.max_value())]))
+  for _ in 0..3 { search.pick([0, 1, 2], closest: 2) }
+  expect favorite_items(search, 1) == [2] and search.probabilities()[2] > 0.9
+}
+
 test "a bad pick is refused, and changes nothing" {
   var search = Search(ruler(3))
   expect search.pick([0, 3], closest: 0) fails :no_such_item(3)
