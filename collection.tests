@@ -6,6 +6,27 @@ test "features are compared by straight-line distance, whatever their unit" {
   expect (corners.distance(0, 1) / corners.distance(0, 2)).is_near(5.0, 1e-12)
 }
 
+type Finite = F64 where it.is_finite()
+type Exponent = Int where -980 <= it <= 1015
+
+test "distances keep their ratios, whatever other numbers are in the collection" (
+  x: i8,
+  y: i8,
+  exponent: Exponent,
+  shared: Finite,
+  outlier: Finite,
+) {
+  unit = F64(1).ldexp(exponent)
+  points = Collection.from_features([
+    [0.0, 0.0, shared],
+    [unit, 0.0, shared],
+    [F64(x) * unit, F64(y) * unit, shared],
+    [outlier, -outlier, outlier],
+  ])
+
+  expect (points.distance(0, 2) / points.distance(0, 1)).is_near(F64(x).hypot(F64(y)), 1e-12)
+}
+
 test "every feature counts, however many there are" {
   width = each(1, 5, 64, 513)
   origin = List.filled(width, 0.0)
