@@ -22,5 +22,5 @@
 - A warning stops nothing, and later answers or an undo can clear it. It also comes when the item is there but the person is much less careful than the model says.
 - A rejection says only "not this one", and doesn't count against the item's neighbors.
 - A panel lists its items in the collection's order. Favorites that tie come in that order too, but items that only look tied, because both are too unlikely for a float, keep their true order.
-- Items at distance 0 from each other in a collection of features can't be told apart by picks, and stay tied until one is rejected. So do items whose features differ by less than about 1e-160 of the collection's largest number.
+- Items at distance 0 from each other in a collection of features can't be told apart by picks, and stay tied until one is rejected. Features that differ by less than about 1e-297 may be compared only roughly, or not at all.
 - A collection needs at least one item and one feature.

@@ -42,6 +42,7 @@ To play with it, think of a color and run the demo: `stet build demo/main.stet -
 |-|-|
 | `Collection.from_features(rows)` | Takes a row of numbers for each item, and compares them by straight-line distance. Scale each column by how much people notice it. |
 | `Collection.from_distances(rows)` | Takes a square table of your own distances, with 0 on its diagonal. |
+| `collection.distance(wanted, shown)` | Returns how far apart two items are. For features, rely only on the ratios of these, since the unit may not be yours. |
 | `Search(collection, options)` | Starts with every item equally likely. Many searches can share a collection. |
 | `next_panel()` | Returns the items to show and their expected information in bits, or none if all are rejected. |
 | `pick(panel, closest)` | Records which item is closest. The panel may be one of your own. |

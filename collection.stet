@@ -42,12 +42,13 @@ pub fn Collection.from_features(rows: [List<F64>]) -> Collection fails BadCollec
   first = rows.first() else fail :empty
   var values = flattened(rows, first.size)
 
-  // Only the ratios of distances matter. Bringing the numbers below 1 keeps their squares from
-  // overflowing or vanishing, and doing it by a power of two changes no ratio.
+  // Only the ratios of distances matter, and scaling by a power of two changes none. So huge
+  // numbers are brought down until every distance fits in a float, and tiny ones are brought up.
   var largest = 0.0
   for value in values { largest = max(largest, value.abs()) }
   (_, exponent) = largest.frexp()
-  for edit value in values { value = floats.scaled(value, -exponent) }
+  shift = exponent.clamp(-400, 990) - exponent
+  for edit value in values { value = floats.scaled(value, shift) }
 
   Collection { size: rows.size, layout: Frozen.of(Layout.points(first.size, values)) }
 }
@@ -111,19 +112,36 @@ pub fn Collection.distance(self, wanted: Int, shown: Int) -> F64 {
   }
 }
 
+// This is enough to bring the square of the smallest or the largest gap into a float's range.
+const zoom = F64(1).ldexp(600)
+
 fn straight_line(from: [F64], to: [F64]) -> F64 {
   require from.size == to.size
   proved require are_finite(from) and are_finite(to)
+  claim result >= 0.0
+
+  squares = sum_of_squares(from, to, scale: 1.0)
+  if 1e-280 <= squares <= F64.max_value() { return squares.sqrt() }
+
+  // The squares have vanished or overflowed, so this pair is measured at a scale of its own.
+  scale = if squares < 1.0 { zoom } else { 1.0 / zoom }
+  sum_of_squares(from, to, scale).sqrt() / scale
+}
+
+inline fn sum_of_squares(from: [F64], to: [F64], scale: F64) -> F64 {
+  require from.size == to.size
+  proved require are_finite(from) and are_finite(to) and 0.0 < scale <= F64.max_value()
   claim result >= 0.0
 
   var squares = 0.0
   for i in 0..from.size {
     invariant squares >= 0.0
 
-    squares += (from[i] - to[i]) * (from[i] - to[i])
+    gap = (from[i] - to[i]) * scale
+    squares += gap * gap
   }
 
-  squares.sqrt()
+  squares
 }
 
 // Whether there are some numbers, all finite, in rows of this width.

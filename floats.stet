@@ -1,12 +1,12 @@
 // The prover can't follow some of std's float functions. What the proofs need to know about them is
 // all here, and is checked on every call.
 
-// Returns value * 2^exponent, where the caller knows that this is below 1.
+// Returns value * 2^exponent, where the caller knows that this fits in a float.
 pub fn scaled(value: F64, exponent: Int) -> F64 {
   claim result.is_finite()
 
   product = value.ldexp(exponent)
-  if not product.is_finite() { panic("a feature is scaled to below 1") }
+  if not product.is_finite() { panic("a scaled feature fits in a float") }
   product
 }
 
