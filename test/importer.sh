@@ -18,6 +18,12 @@ stet prove
 stet run src/main.stet > output.txt
 grep -x "It's probably tweed." output.txt
 
+# It also has to stop asking when two fabrics have the same features, and name them both.
+sed 's/\[8.0, 1.0\]/[9.0, 0.0]/' src/main.stet > twins.txt
+mv twins.txt src/main.stet
+stet run src/main.stet | head -n 100 > output.txt
+grep "^It may be one of these: denim, tweed" output.txt
+
 # The second never picks, so it leaves out code that the package's claims mention.
 cat > src/main.stet <<'END'
 import local/closest { Collection, Search }
