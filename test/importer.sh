@@ -18,11 +18,17 @@ stet prove
 stet run src/main.stet > output.txt
 grep -x "It's probably tweed." output.txt
 
-# It also has to stop asking when two fabrics have the same features, and name them both.
-sed 's/\[8.0, 1.0\]/[9.0, 0.0]/' src/main.stet > twins.txt
-mv twins.txt src/main.stet
-stet run src/main.stet | head -n 100 > output.txt
-grep "^It may be one of these: denim, tweed" output.txt
+# Callers copy it, so it has to stop asking when picks can't tell fabrics apart, and name those that
+# tie. Here tweed has one twin, then all the fabrics are alike, and then all but one.
+cp src/main.stet example.txt
+ends_with() {
+  sed "$1" example.txt > src/main.stet
+  stet run src/main.stet | head -n 100 | tail -n 1 | grep "^It may be one of these: $2"
+}
+
+ends_with 's/\[8.0, 1.0\]/[9.0, 0.0]/' "denim, tweed"
+ends_with 's/\[[0-9].0, [0-9].0\]/[9.0, 0.0]/g' "voile, satin, poplin"
+ends_with 's/\[[3-8].0, [0-9].0\]/[9.0, 0.0]/g' "satin, poplin, taffeta"
 
 # The second never picks, so it leaves out code that the package's claims mention.
 cat > src/main.stet <<'END'
