@@ -14,8 +14,10 @@ fn main() {
     [1.0, 2.0], [3.0, 9.0], [3.0, 3.0], [4.0, 7.0], [8.0, 1.0], [7.0, 6.0], [9.0, 0.0], [8.0, 8.0],
   ])
 
+  // Picks can't separate items that have the same features, so the questions need a limit.
   var search = Search(fabrics)
-  while search.next_panel() is some(panel) {
+  for _ in 0..30 {
+    panel = search.next_panel() else break
     Console.print("Which is closest: {panel.items.map(item => names[item]).join(", ")}?")
 
     // A real program would ask. This person is thinking of tweed.
@@ -32,6 +34,9 @@ fn main() {
       return
     }
   }
+
+  leaders = search.favorites(3).map(favorite => names[favorite.item])
+  Console.print("It may be one of these: {leaders.join(", ")}.")
 }
 ```
 
@@ -101,4 +106,4 @@ Undo also checks that it takes back only what was added, but that's proved to pa
 - False alarms stay within their rate, over every way that the first 6 to 12 picks can go: on a collection of 2, for each item in collections of 6 and 9, and for an item that's unlike 100 others. On all but the first, that includes people who reject the panel, the favorite, or the item that's farthest from theirs.
 - Simulated people who reject each panel that lacks their item find it, or are warned when it's missing.
 - Straight-line distances are worked out correctly, and each refusal gives the right reason.
-- A program that imports the package passes `stet prove`, and the example above finds its item.
+- A program that imports the package passes `stet prove`, and the example above finds its item, or ends if there's a tie.
