@@ -46,7 +46,7 @@ To play with it, think of a color and run the demo: `stet build demo/main.stet -
 | Call | What it does |
 |-|-|
 | `Collection.from_features(rows)` | Takes a row of numbers for each item, and compares them by straight-line distance. Scale each column by how much people notice it. |
-| `Collection.from_distances(rows)` | Takes a square table of your own distances, with 0 on its diagonal. |
+| `Collection.from_distances(rows)` | Takes a square table of your own distances, with exactly 0 on its diagonal and nothing negative. Rounding can break both rules, as it does in cosine distances, so tidy those first. |
 | `collection.distance(wanted, shown)` | Returns how far apart two items are. For features, rely only on the ratios of these, since the unit may not be yours. |
 | `Search(collection, options)` | Starts with every item equally likely. Many searches can share a collection. |
 | `next_panel()` | Returns the items to show and their expected information in bits, or none if all are rejected. |
@@ -72,7 +72,7 @@ Someone who wants an item picks each of a panel's items in proportion to 1 / dis
 
 A true warning takes a while. With 3 features, and each panel rejected, a missing item brought one after about 9 answers among 100 items, 17 among 1,000 and 25 among 10,000. With 64 features, even 60 random picks brought none. **If nothing is rejected, the search usually settles on the item that's nearest to the missing one, with a high probability and no warning.** So ask the person whether the favorite is right, and reject it if it isn't.
 
-With the defaults, a panel took about 30 ms for 1,000 items of 4 features, 100 ms for 100,000 of 16, and 750 ms for a million of 8. Panels of 24 took 700 ms for 10,000 items. bench/main.stet times other sizes.
+With the defaults, a panel took about 30 ms for 1,000 items of 4 features, 100 ms for 100,000 of 16, and 750 ms for a million of 8. The time grows faster than the square of `panel_size`: for 10,000 items, a panel of 24 took about 1 s, one of 64 took 6 s, and one of 100 took 16 s. Fewer `drafts` cut that in proportion. bench/main.stet times other sizes.
 
 ## What's proved
 Each item has a weight, which is the chance of the picks so far if it's the one that's wanted. It's kept as a logarithm, to about 2 parts in 10^8 for each pick.
@@ -93,7 +93,7 @@ The proofs are about calls that get past those checks, and don't run out of memo
 
 ## What's checked at run time
 Each of these panics if it fails.
-- An option has to be in its range, and an item given to `Collection.distance` has to be in the collection.
+- An option has to be in its range, a count of favorites can't be negative, and an item given to `Collection.distance` has to be in the collection.
 - The prover can't follow std's `log2`, `exp2` and `ldexp`, so floats.stet checks on every call that their results are in the ranges that the proofs need. No input is known to fail those checks.
 - The logarithm of a weight has to fit in 64 bits. It takes over a billion picks in one search to outgrow that.
 
@@ -102,7 +102,7 @@ Undo also checks that it takes back only what was added, but that's proved to pa
 ## What's only tested
 - The probabilities, the expected information and the warning agree with a plain model of Bayes' rule, and the favorites' probabilities never rise down the list.
 - The drafts follow the caller's `person`, `seed` and `drafts`, and read a table that isn't symmetric the right way round.
-- On a few collections of 16, the offered panel is within 2% of the best of all panels. In two searches of 1,200 items, where drafts are judged on a sample, it's within 10% of a panel found by trying every item in every place, and within 2% on average. With more features it can fall further short: a trial with 12 found gaps of up to 13%.
+- On a few collections of 16, the offered panel is within 2% of the best of all panels. In two searches of 1,200 items, where drafts are judged on a sample, it's within 10% of a panel found by trying every item in every place, and within 2% on average. With more features it can fall further short: trials with 12 and 64 found gaps of about 6% on average, and up to 13%.
 - False alarms stay within their rate, over every way that the first 6 to 12 picks can go: on a collection of 2, for each item in collections of 6 and 9, and for an item that's unlike 100 others. On all but the first, that includes people who reject the panel, the favorite, or the item that's farthest from theirs.
 - Simulated people who reject each panel that lacks their item find it, or are warned when it's missing.
 - Straight-line distances are worked out correctly, and each refusal gives the right reason.
