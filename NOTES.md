@@ -4,7 +4,7 @@
 - **Can a rejection be undone?** The spec says that a rejected item never returns, and also that undoing an answer restores the earlier state exactly. Here a rejection is an answer, so undoing that very rejection brings the item back. Nothing else does.
 - **What makes two items close?** The spec doesn't say. The caller gives either a row of numbers for each item, or the distance between each pair.
 - **When do the answers "fit nothing"?** The spec gives no test. Here it's when every item has been rejected, or when, for each item that remains, the picks are 20 times likelier (by default) from someone who guesses half the time than from someone who wants that item and follows the model. Judging the items together would warn in about two thirds as many answers, but would nearly always warn someone who wants an unusual item in a large collection.
-- **Should the search notice a missing item that has a close neighbor?** Picks that all point to one item count as fitting it, so until it's rejected there's seldom a warning. Noticing sooner would need a new kind of answer, such as "none of these is close".
+- **Should the search notice a missing item that has a close neighbor?** Picks that all point to one item count as fitting it, so until it's rejected there's often no warning. Noticing sooner would need a new kind of answer, such as "none of these is close".
 - **Should a table be forgiven its rounding errors?** Cosine distances often have ±2e-16 where 0 is meant, and such a table is refused. Accepting it would take a tolerance, and its distances would no longer be read back just as they were given.
 - **How large may a panel be?** The spec says "small". There's no limit, but a panel of 64 takes seconds to draft. Trying fewer swaps would be quicker, and give panels that tell less.
 

@@ -70,7 +70,7 @@ Someone who wants an item picks each of a panel's items in proportion to 1 / dis
 | `drafts` | 6 | How many panels are drafted each time. |
 | `seed` | 0 | The same seed and answers give the same panels. |
 
-A true warning takes a while. With 3 features, and each panel rejected, a missing item brought one after about 9 answers among 100 items, 17 among 1,000 and 25 among 10,000. With 64 features, even 60 random picks brought none. **If nothing is rejected, the search usually settles on the item that's nearest to the missing one, with a high probability and no warning.** So ask the person whether the favorite is right, and reject it if it isn't.
+A true warning takes a while. With 3 features, and each panel rejected, a missing item brought one after about 9 answers among 100 items, 17 among 1,000 and 25 among 10,000. With 64 features, even 60 random picks brought none. **If nothing is rejected, the search often settles on the item that's nearest to the missing one, with a high probability and no warning.** So ask the person whether the favorite is right, and reject it if it isn't.
 
 With the defaults, a panel took about 30 ms for 1,000 items of 4 features, 100 ms for 100,000 of 16, and 750 ms for a million of 8. The time grows faster than the square of `panel_size`: for 10,000 items, a panel of 24 took about 1 s, one of 64 took 6 s, and one of 100 took 16 s. Fewer `drafts` cut that in proportion. bench/main.stet times other sizes.
 
