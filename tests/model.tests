@@ -22,23 +22,32 @@ fn chance(wanted: Int, panel: [Int], picked: Int) -> F64 {
   slip_rate / F64(panel.size) + (1.0 - slip_rate) * appeal / appeals.sum()
 }
 
-fn likelihood(wanted: Int, answers: [Answer], guess_rate: F64 = 0.0) -> F64 {
-  var product = 1.0
+// It's a logarithm because a few hundred picks would take the product to 0, as if by a rejection.
+fn log_likelihood(wanted: Int, answers: [Answer], guess_rate: F64 = 0.0) -> F64 {
+  var sum = 0.0
   for answer in answers {
-    product *= match answer {
+    sum += match answer {
       :picked(panel, picked) => {
-        guess_rate / F64(panel.size) + (1.0 - guess_rate) * chance(wanted, panel, picked)
+        (guess_rate / F64(panel.size) + (1.0 - guess_rate) * chance(wanted, panel, picked)).ln()
       }
-      :rejected(items) => if items.has(wanted) { 0.0 } else { 1.0 }
+      :rejected(items) => if items.has(wanted) { -F64.infinity() } else { 0.0 }
     }
   }
 
-  product
+  sum
+}
+
+fn are_possible(answers: [Answer]) -> List<Bool> {
+  List.filled_by(positions.size, item => log_likelihood(item, answers).is_finite())
 }
 
 fn posterior(answers: [Answer]) -> List<F64> {
-  likelihoods = List.filled_by(positions.size, item => likelihood(item, answers))
-  likelihoods.map(each => if each == 0.0 { 0.0 } else { each / likelihoods.sum() })
+  logs = List.filled_by(positions.size, item => log_likelihood(item, answers))
+  logs.map(own => if own.is_finite() {
+    1.0 / logs.map(log => (log - own).exp()).sum()
+  } else {
+    0.0
+  })
 }
 
 fn uncertainty(answers: [Answer]) -> F64 {
@@ -67,9 +76,11 @@ fn expect_favorites(search: Search, expected: [F64]) {
 
 fn expect_warning(search: Search, answers: [Answer]) {
   picks = answers.filter(answer => answer is :picked(_, _))
-  guessing = List.filled_by(positions.size, item => likelihood(item, picks, 0.5))
+  guessing = List.filled_by(positions.size, item => log_likelihood(item, picks, 0.5))
   odds = search.remaining().map(item => {
-    (guessing[item] + guessing.sum() / F64(positions.size)) / 2.0 / likelihood(item, answers)
+    following = log_likelihood(item, answers)
+    ratios = guessing.map(log => (log - following).exp())
+    (ratios[item] + ratios.sum() / F64(positions.size)) / 2.0
   })
 
   if odds.is_empty() {
@@ -82,21 +93,22 @@ fn expect_warning(search: Search, answers: [Answer]) {
 }
 
 fn expect_panel(search: Search, answers: [Answer]) {
-  remaining = posterior(answers).count(probability => probability > 0.0)
+  possible = are_possible(answers)
+  remaining = possible.count(is_possible => is_possible)
   panel = search.next_panel() else {
     expect remaining == 0
     return
   }
 
   expect Set.of(panel.items).size == panel.items.size and panel.items.size == min(remaining, 3)
-  expect panel.items.all(item => likelihood(item, answers) > 0.0)
+  expect panel.items.all(item => possible[item])
   expect panel.information.is_near(expected_gain(answers, panel.items), 1e-5)
   for other in search.considered_panels() {
     expect expected_gain(answers, other.items) <= panel.information + 1e-5
   }
 }
 
-test "a search agrees with the model after any answers" (steps: List<Step>) {
+fn expect_agreement(steps: [Step]) {
   collection = Collection.from_features(positions.map(x => [x]))
   var search = Search(collection, Options {
     panel_size: 3,
@@ -129,9 +141,17 @@ test "a search agrees with the model after any answers" (steps: List<Step>) {
     expected = posterior(answers)
     expect search.answers == answers
     expect are_near(search.probabilities(), expected, 1e-6)
-    expect search.probabilities().map(p => p > 0.0) == expected.map(p => p > 0.0)
+    expect search.probabilities().map(p => p > 0.0) == are_possible(answers)
     expect_favorites(search, expected)
     expect_panel(search, answers)
     expect_warning(search, answers)
   }
+}
+
+test "a search agrees with the model after any answers" (steps: List<Step>) {
+  expect_agreement(steps)
+}
+
+test "a search agrees with the model once some weights are too small for a float" {
+  expect_agreement(List.filled(270, Step.pick(1, [5, 3, 5])))
 }
