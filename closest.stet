@@ -11,12 +11,16 @@ import ./drafts
 import ./evidence { Evidence, is_slip_at_worst, units_per_bit }
 import ./information { Forecast }
 import ./person
+import ./tallies { Tally }
+import ./ways { are_usable, check_ways, starting_surprises }
 
 pub type Collection = collection.Collection
 pub type BadCollection = collection.BadCollection
 pub type Person = person.Person
 pub type SlipRate = person.SlipRate
 pub type Sharpness = person.Sharpness
+pub type Way = ways.Way
+pub type BadWays = ways.BadWays
 pub type Bits = information.Bits
 
 pub type PanelSize = Size where it >= 2
@@ -25,6 +29,8 @@ pub type FalseAlarmRate = F64 where 0.0 < it < 1.0
 
 pub data Options {
   panel_size: PanelSize = 4,
+
+  // A search that starts from a list of ways uses each way's person instead.
   person: Person = Person {},
 
   // At most this share of searches ever get a warning, whichever of the collection's items is
@@ -72,18 +78,26 @@ pub Warning is Shown {
 
 // One person's search for one item.
 pub type Search {
+  // With several ways, this is the first one's.
   pub readonly collection: Collection,
   pub readonly options: Options,
 
+  // The ways in which the person may judge closeness. They keep to one for the whole search.
+  pub readonly ways: List<Way>,
+
   // The answers so far, oldest first.
   pub readonly answers: List<Answer>,
-  evidence: List<Evidence>,
+
+  // There's one of these for each way.
+  tallies: List<Tally>,
 }
-  claim @evidence.size == @collection.size
+  claim @ways.size > 0 and every way in @ways { way.collection.size == @collection.size }
+  claim @tallies.size == @ways.size and tallies.are_for(@tallies, @collection.size)
   claim every answer in @answers { answer.is_valid_in(@collection) }
-  claim every total in @evidence { total.is_valid() }
   claim every pub method {
-    identical(@collection, old @collection) and identical(@options, old @options)
+    identical(@collection, old @collection)
+      and identical(@options, old @options)
+      and identical(@ways, old @ways)
   }
 
   // A new search adds up, so every search does. As a plain claim on the type, this couldn't be
@@ -96,8 +110,36 @@ pub type Search {
 pub fn Search.new(collection: Collection, options: Options = Options {}) -> Search {
   claim result.answers.is_empty() and result.adds_up()
   claim identical(result.collection, collection) and identical(result.options, options)
+  claim identical(result.ways, [Way { collection, person: options.person }])
 
-  Search { collection, options, answers: [], evidence: List.filled(collection.size, Evidence {}) }
+  new_search([Way { collection, person: options.person }], options)
+}
+
+// Starts a search for someone who judges closeness in one of these ways, and learns which.
+pub fn Search.from_ways(ways: [Way], options: Options = Options {}) -> Search fails BadWays {
+  claim succeeds == are_usable(ways)
+  claim if succeeds { result.answers.is_empty() and result.adds_up() }
+  claim if succeeds {
+    identical(result.ways, ways) and identical(result.options, options)
+  }
+
+  claim if succeeds { identical(result.collection, ways[0].collection) }
+
+  check_ways(ways)
+  new_search(ways, options)
+}
+
+fn new_search(ways: [Way], options: Options) -> Search {
+  proved require are_usable(ways)
+
+  collection = ways[0].collection
+  Search {
+    collection,
+    options,
+    ways,
+    answers: [],
+    tallies: starting_surprises(ways).map(start => Tally(start, collection.size)),
+  }
 }
 
 // Records which item of a panel is closest to the one that's wanted. `closest` is the item itself,
@@ -111,18 +153,26 @@ pub fn Search.pick(edit self, panel: [Int], closest: Int) fails BadAnswer {
   // No pick rules an item out, or brings one back.
   claim every item: Int { @is_remaining(item) == (old self).is_remaining(item) }
 
-  // However wrong it is, it sets an item back by no more than the chance of a slip.
+  // However wrong it is, it sets an item back by no more than the chance of a slip, under each way.
   claim if succeeds {
-    every item in 0..@collection.size {
-      is_slip_at_worst(@surprise(item) - (old self).surprise(item), @options.person, panel.size)
+    every at, way in @ways {
+      every item in 0..@collection.size {
+        is_slip_at_worst(
+          @pair_surprise(at, item) - (old self).pair_surprise(at, item),
+          way.person,
+          panel.size,
+        )
+      }
     }
   }
 
   check_panel(@collection, panel)
   if not panel.has(closest) { fail :not_on_panel(closest) }
 
-  news = evidence.of_pick(@collection, @options.person, panel, closest)
-  for item in 0..@evidence.size { @evidence[item] = @evidence[item].plus(news[item]) }
+  for at, way in @ways {
+    @tallies[at].add(evidence.of_pick(way.collection, way.person, panel, closest))
+  }
+
   @answers.push(:picked(panel, closest))
 }
 
@@ -160,9 +210,9 @@ pub fn Search.undo(edit self) -> Answer? {
 
   answer = try @answers.pop()
   if answer is :picked(panel, closest) {
-    news = evidence.of_pick(@collection, @options.person, panel, closest)
-    if not evidence.all_include(@evidence, news) { panic("only what was added is taken back") }
-    for item in 0..@evidence.size { @evidence[item] = @evidence[item].minus(news[item]) }
+    for at, way in @ways {
+      @tallies[at].take_back(evidence.of_pick(way.collection, way.person, panel, closest))
+    }
   }
 
   answer
@@ -200,15 +250,17 @@ pub fn Search.probabilities(self) -> List<F64> {
     if @is_remaining(item) { 0.0 < probability <= 1.0 } else { probability == 0.0 }
   }
 
-  claim @remaining().is_empty() or evidence.are_in_proportion(result, @evidence, @remaining())
+  claim @remaining().is_empty() or evidence.are_in_proportion(result, @surprises(), @remaining())
 
   // This is far above the floor for a share that's too small for a float, so it's the item's own.
   claim every item, probability in result {
     if @is_remaining(item) and @trails_by_at_most(item, bits: 900) { probability >= 1e-300 }
   }
 
-  evidence.probabilities(@evidence, @remaining())
+  evidence.probabilities(@surprises(), @remaining())
 }
+
+fn Search.surprises(self) -> List<Int> { tallies.item_surprises(@tallies, @collection.size) }
 
 // Returns the likeliest items, best first. Of items that tie, the earlier one comes first.
 pub fn Search.favorites(self, count: Size) -> List<Favorite> {
@@ -229,20 +281,22 @@ pub fn Search.favorites(self, count: Size) -> List<Favorite> {
       or every favorite in result { @ranks_above(favorite.item, item) }
   }
 
-  probabilities = @probabilities()
+  surprises = @surprises()
   var items = @remaining()
-  items.sort_by_int(item => @evidence[item].surprise)
+  probabilities = evidence.probabilities(surprises, items)
+  items.sort_by_int(item => surprises[item])
   items.first_items(count).map(item => Favorite { item, probability: probabilities[item] })
 }
 
 // Says whether the answers fit nothing in the collection. Either the item isn't there, or the
-// person judges closeness differently from the model. The search can go on, and later answers may
+// person judges closeness differently from every way. The search can go on, and later answers may
 // clear the warning.
 pub fn Search.warning(self) -> Warning? {
   claim (result == :all_rejected) == @remaining().is_empty()
   claim if not @remaining().is_empty() {
-    (result is none)
-      == (evidence.odds_of_guessing(@evidence, @remaining()) * @options.false_alarm_rate < 1.0)
+    (result is none) == any tally in @tallies {
+      evidence.odds_of_guessing(tally.evidence, @remaining()) * @options.false_alarm_rate < 1.0
+    }
   }
 
   // Nobody is told that their picks don't fit before they've made one.
@@ -250,16 +304,24 @@ pub fn Search.warning(self) -> Warning? {
     any answer in @answers { answer is :picked(_, _) }
   }
 
-  // Nor while a remaining item fits them, however many other items there are.
-  claim if (any item in @remaining() { evidence.beats_guessing(@evidence, item) }) {
-    result is none
+  // Nor while a remaining item fits them under any way, however many other items and ways there
+  // are.
+  claim every tally in @tallies {
+    if (any item in @remaining() { evidence.beats_guessing(tally.evidence, item) }) {
+      result is none
+    }
   }
 
   remaining = @remaining()
   if remaining.is_empty() { return :all_rejected }
 
-  odds = evidence.odds_of_guessing(@evidence, remaining)
-  if odds * @options.false_alarm_rate >= 1.0 { :nothing_fits } else { none }
+  // Starting weights play no part, so the rate holds for someone who follows an unlikely way too.
+  for tally in @tallies {
+    odds = evidence.odds_of_guessing(tally.evidence, remaining)
+    if odds * @options.false_alarm_rate < 1.0 { return none }
+  }
+
+  :nothing_fits
 }
 
 // Returns the panel to show next, or none if every item has been rejected. It's only smaller than
@@ -290,7 +352,7 @@ pub fn Search.considered_panels(self) -> List<Panel> {
   var rng = random.stream(@options.seed, @answers.size)
   proposed = drafts.propose(
     @collection,
-    @options.person,
+    @ways[0].person,
     remaining,
     probabilities,
     @options.panel_size,
@@ -315,7 +377,7 @@ fn Search.information(self, panel: [Int], probabilities: [F64]) -> Bits {
   var forecast = Forecast(panel.size), chances = List.filled(panel.size, 0.0)
   for wanted, probability in probabilities {
     if probability == 0.0 { continue }
-    @options.person.fill_chances(edit chances, @collection, panel, wanted)
+    @ways[0].person.fill_chances(edit chances, @collection, panel, wanted)
     forecast.add(probability, chances)
   }
 
@@ -325,6 +387,7 @@ fn Search.information(self, panel: [Int], probabilities: [F64]) -> Bits {
 // A search is settled by its answers, so it makes no difference what was undone along the way.
 pub proof fn answers_settle_a_search(a: Search, b: Search) {
   require identical(a.collection, b.collection), identical(a.options, b.options)
+  require identical(a.ways, b.ways)
   require a.answers == b.answers, a.adds_up(), b.adds_up()
   claim identical(a, b)
 }
@@ -333,8 +396,10 @@ pub proof fn answers_settle_a_search(a: Search, b: Search) {
 internal proof fn evidence_includes_latest_answer(search: Search) {
   require search.adds_up()
   claim if search.answers.last() is some(:picked(panel, closest)) {
-    if known_news(search.collection, search.options.person, panel, closest) returns some(news) {
-      every item, total in search.evidence { total.includes(news[item]) }
+    every at, way in search.ways {
+      if known_news(way, panel, closest) returns some(news) {
+        every item, total in search.tallies[at].evidence { total.includes(news[item]) }
+      }
     }
   }
 }
@@ -346,19 +411,28 @@ pub spec fn Search.is_remaining(self, item: Int) -> Bool {
   0 <= item < @collection.size and every answer in @answers { not answer.rejects(item) }
 }
 
-// Whether the running totals of the evidence come to just what the answers say.
+// Whether the running totals of the evidence come to just what the answers say, under each way.
 pub spec fn Search.adds_up(self) -> Bool {
-  every item, total in @evidence {
-    total.surprise
-        == @answers.sum(answer => answer.news(@collection, @options.person, item).surprise)
-      and total.surprise_if_guessing == @answers.sum(
-        answer => answer.news(@collection, @options.person, item).surprise_if_guessing
-      )
+  every at, way in @ways { adds_up_under(way, @answers, @tallies[at].evidence) }
+}
+
+spec fn adds_up_under(way: Way, answers: [Answer], totals: [Evidence]) -> Bool {
+  every item, total in totals {
+    total.surprise == answers.sum(answer => answer.news(way, item).surprise)
+      and total.surprise_if_guessing
+        == answers.sum(answer => answer.news(way, item).surprise_if_guessing)
   }
 }
 
-// How unlikely the picks would be if this were the wanted item, in units of 2^-24 bits.
-pub spec fn Search.surprise(self, item: Int) -> Int { @evidence.get(item)?.surprise else 0 }
+// The weight of a way and an item, as -log2 of it in units of 2^-24 bits. It's the way's starting
+// weight, times the chance of the picks under that way if this were the wanted item.
+pub spec fn Search.pair_surprise(self, way: Int, item: Int) -> Int {
+  tally = @tallies.get(way) else return 0
+  tally.start + (tally.evidence.get(item)?.surprise else 0)
+}
+
+// How unlikely the picks would be if this were the wanted item, with the way unknown.
+pub spec fn Search.surprise(self, item: Int) -> Int { @surprises().get(item) else 0 }
 
 // Whether the picks favor one item over another, or they tie and it's the earlier.
 pub spec fn Search.ranks_above(self, item: Int, other: Int) -> Bool {
@@ -388,26 +462,21 @@ spec fn Answer.is_valid_in(self, collection: Collection) -> Bool {
   }
 }
 
-// What one answer adds to an item's evidence.
-spec fn Answer.news(self, collection: Collection, person: Person, item: Int) -> Evidence {
+// What one answer adds to an item's evidence under one way.
+spec fn Answer.news(self, way: Way, item: Int) -> Evidence {
   claim result.is_valid()
 
   :picked(panel, closest) = self else return Evidence {}
-  if not collection.has(item) { return Evidence {} }
-  news = known_news(collection, person, panel, closest) else return Evidence {}
+  if not way.collection.has(item) { return Evidence {} }
+  news = known_news(way, panel, closest) else return Evidence {}
   news[item]
 }
 
 // Only proofs call this, and to them it's none if the call would panic. It tests its arguments,
 // since a `proved require` here can't be proved in a program that imports the package.
-fn known_news(
-  collection: Collection,
-  person: Person,
-  panel: [Int],
-  closest: Int,
-) -> List<Evidence>? {
-  if not panel.has(closest) or not panel.all(shown => collection.has(shown)) { return none }
-  evidence.of_pick(collection, person, panel, closest)
+fn known_news(way: Way, panel: [Int], closest: Int) -> List<Evidence>? {
+  if not panel.has(closest) or not panel.all(shown => way.collection.has(shown)) { return none }
+  evidence.of_pick(way.collection, way.person, panel, closest)
 }
 
 spec fn is_panel_of(collection: Collection, panel: [Int]) -> Bool {

@@ -1,4 +1,4 @@
-// What the picks so far say about each item.
+// What the picks so far say about each item, under one way of judging.
 //
 // It's kept as whole numbers that are added up, and not as floats that are multiplied. So a pick
 // can be taken back exactly, and an item that falls far behind can still catch up.
@@ -96,39 +96,39 @@ fn chance_of(surprise: Int) -> F64 {
   floats.exp2(-F64(surprise) / F64(units_per_bit))
 }
 
-// Returns the probability of each item in the collection, given that one of these is wanted.
-pub fn probabilities(evidence: [Evidence], items: [Int]) -> List<F64> {
-  proved require covers(evidence, items)
-  claim result.size == evidence.size
+// Returns the probability at each position, given that it's one of `items` that's true.
+pub fn probabilities(surprises: [Int], items: [Int]) -> List<F64> {
+  proved require covers(surprises, items)
+  claim result.size == surprises.size
   claim every item, share in result {
     if items.has(item) { 0.0 < share <= 1.0 } else { share == 0.0 }
   }
 
-  claim if not items.is_empty() { are_in_proportion(result, evidence, items) }
+  claim if not items.is_empty() { are_in_proportion(result, surprises, items) }
 
   // This is far above the floor, so it's the item's own share.
   claim every item in items {
-    if is_in_reach(evidence, items, item) { result[item] >= 1e-300 }
+    if is_in_reach(surprises, items, item) { result[item] >= 1e-300 }
   }
 
-  var shares = List.filled(evidence.size, 0.0), total = 0.0
+  var shares = List.filled(surprises.size, 0.0), total = 0.0
   if items.is_empty() { return shares }
 
-  least = least_surprise(evidence, items)
+  least = least_surprise(surprises, items)
   for at, item in items {
     invariant 0.0 <= total <= 1e20
     invariant every done in items[..at] {
-      identical(shares[done], weight_of(evidence[done].surprise - least))
+      identical(shares[done], weight_of(surprises[done] - least))
     }
 
     invariant every done in items[..at] {
       0.0 <= shares[done] <= 1.0
-        and (evidence[done].surprise - least > 900 * units_per_bit or shares[done] >= 1e-271)
+        and (surprises[done] - least > 900 * units_per_bit or shares[done] >= 1e-271)
     }
 
-    invariant if (any done in items[..at] { evidence[done].surprise == least }) { total >= 1.0 }
+    invariant if (any done in items[..at] { surprises[done] == least }) { total >= 1.0 }
 
-    shares[item] = chance_of(evidence[item].surprise - least)
+    shares[item] = chance_of(surprises[item] - least)
     total += shares[item]
   }
 
@@ -157,7 +157,7 @@ pub fn probabilities(evidence: [Evidence], items: [Int]) -> List<F64> {
     shares[item] = max(F64.smallest_normal(), shares[item] / total)
   }
 
-  prove are_scaled(shares, evidence, items, least, total)
+  prove are_scaled(shares, surprises, items, least, total)
   shares
 }
 
@@ -169,14 +169,14 @@ pub fn probabilities(evidence: [Evidence], items: [Int]) -> List<F64> {
 // For someone who does follow the model, their own item's odds are a martingale that starts at 1.
 // So by Ville's inequality, their chance of ever reaching x is at most 1 / x, whichever item it is.
 pub fn odds_of_guessing(evidence: [Evidence], items: [Int]) -> F64 {
-  proved require covers(evidence, items) and not items.is_empty()
+  proved require not items.is_empty() and every item in items { 0 <= item < evidence.size }
   proved require every total in evidence { total.is_valid() }
   claim result >= 0.0  // A NaN would turn the warning off.
   claim if (any item in items { beats_guessing(evidence, item) }) { result <= 1.0 }
 
   // The mean is taken relative to the likeliest guesser, so that it can't vanish.
   least = evidence.map(total => total.surprise_if_guessing).min() else never
-  mean = mean_chance(evidence.map(total => total.surprise_if_guessing - least))
+  mean = mean_chance(evidence.map(total => total.surprise_if_guessing), least)
 
   var lowest = F64.infinity()
   for item in items {
@@ -189,38 +189,50 @@ pub fn odds_of_guessing(evidence: [Evidence], items: [Int]) -> F64 {
   lowest
 }
 
-fn mean_chance(surprises: [Int]) -> F64 {
-  proved require surprises.has(0) and every surprise in surprises { surprise >= 0 }
+// Returns the surprise of the mean of some weights, given the surprise of each. It's worked out
+// relative to the heaviest, so it's as good for weights that are too small for a float.
+pub fn pooled(surprises: [Int]) -> Int {
+  proved require not surprises.is_empty() and every surprise in surprises { surprise >= 0 }
+
+  if surprises.size == 1 { return surprises[0] }
+
+  least = surprises.min() else never
+  least.checked_add(surprise_of(mean_chance(surprises, least))) else too_many_picks()
+}
+
+// Returns the mean of some weights, as a share of the heaviest.
+fn mean_chance(surprises: [Int], least: Int) -> F64 {
+  proved require surprises.has(least) and every surprise in surprises { 0 <= least <= surprise }
   claim 0.0 < result <= 1.0
 
   var total = 0.0, count = 0.0
   for at, surprise in surprises {
     invariant 0.0 <= total <= count <= 1e20
-    invariant if surprises[..at].has(0) { total >= 1.0 }
+    invariant if surprises[..at].has(least) { total >= 1.0 }
 
-    total += chance_of(surprise)
+    total += chance_of(surprise - least)
     count += 1.0
   }
 
   total / count
 }
 
-fn least_surprise(evidence: [Evidence], items: [Int]) -> Int {
-  proved require covers(evidence, items) and not items.is_empty()
-  claim every item in items { result <= evidence[item].surprise }
-  claim any item in items { result == evidence[item].surprise }
+fn least_surprise(surprises: [Int], items: [Int]) -> Int {
+  proved require covers(surprises, items) and not items.is_empty()
+  claim every item in items { result <= surprises[item] }
+  claim any item in items { result == surprises[item] }
 
-  items.map(item => evidence[item].surprise).min() else never
+  items.map(item => surprises[item]).min() else never
 }
 
 // The claims above are written in these terms.
 
 pub spec fn Evidence.is_valid(self) -> Bool { @surprise >= 0 and @surprise_if_guessing >= 0 }
 
-// Whether these are different items, and each has its evidence.
-pub spec fn covers(evidence: [Evidence], items: [Int]) -> Bool {
+// Whether these are different items, and each has a surprise.
+pub spec fn covers(surprises: [Int], items: [Int]) -> Bool {
   items.all_distinct(item => item)
-    and every item in items { 0 <= item < evidence.size and evidence[item].is_valid() }
+    and every item in items { 0 <= item < surprises.size and surprises[item] >= 0 }
 }
 
 // Whether the picks are at least as likely from someone who wants this item as from someone who
@@ -232,25 +244,19 @@ pub spec fn beats_guessing(evidence: [Evidence], item: Int) -> Bool {
 
 // Whether each of these items' shares is in proportion to the chance of the picks if it's wanted,
 // unless that's too small for a float.
-pub spec fn are_in_proportion(shares: [F64], evidence: [Evidence], items: [Int]) -> Bool {
+pub spec fn are_in_proportion(shares: [F64], surprises: [Int], items: [Int]) -> Bool {
   any least: Int {
-    any total: F64 { are_scaled(shares, evidence, items, least, total) }
+    any total: F64 { are_scaled(shares, surprises, items, least, total) }
   }
 }
 
-spec fn are_scaled(
-  shares: [F64],
-  evidence: [Evidence],
-  items: [Int],
-  least: Int,
-  total: F64,
-) -> Bool {
+spec fn are_scaled(shares: [F64], surprises: [Int], items: [Int], least: Int, total: F64) -> Bool {
   1.0 <= total <= 1e20 and every item in items {
-    0 <= item < min(shares.size, evidence.size)
-      and 0 <= evidence[item].surprise - least <= Int.max_value()
+    0 <= item < min(shares.size, surprises.size)
+      and 0 <= surprises[item] - least <= Int.max_value()
       and identical(
         shares[item],
-        max(F64.smallest_normal(), weight_of(evidence[item].surprise - least) / total),
+        max(F64.smallest_normal(), weight_of(surprises[item] - least) / total),
       )
   }
 }
@@ -258,10 +264,8 @@ spec fn are_scaled(
 spec fn weight_of(surprise: Int) -> F64 { (-F64(surprise) / F64(units_per_bit)).exp2() }
 
 // Whether an item is at least 2^-900 times as likely as each of the others.
-pub spec fn is_in_reach(evidence: [Evidence], items: [Int], item: Int) -> Bool {
-  every other in items {
-    evidence[item].surprise - evidence[other].surprise <= 900 * units_per_bit
-  }
+pub spec fn is_in_reach(surprises: [Int], items: [Int], item: Int) -> Bool {
+  every other in items { surprises[item] - surprises[other] <= 900 * units_per_bit }
 }
 
 // Whether this is the surprise of a pick that's at least as likely as a slip makes it.

@@ -1,0 +1,62 @@
+// The weight of each pair of a way and an item, and what those weights come to.
+
+import ./evidence { Evidence, all_include, pooled, too_many_picks }
+
+// What's known under one way of judging.
+pub data Tally {
+  // The way's starting weight, as a surprise. It's kept apart from the evidence, which is then just
+  // what a search with this way alone would have.
+  start: Int,
+
+  // What the picks say about each item.
+  evidence: List<Evidence>,
+}
+
+pub fn Tally.new(start: Int, size: Size) -> Tally {
+  Tally { start, evidence: List.filled(size, Evidence {}) }
+}
+
+pub fn Tally.add(edit self, news: [Evidence]) {
+  require news.size == @evidence.size
+
+  for item in 0..@evidence.size { @evidence[item] = @evidence[item].plus(news[item]) }
+}
+
+pub fn Tally.take_back(edit self, news: [Evidence]) {
+  require news.size == @evidence.size
+  proved require every each in news { each.is_valid() }
+
+  if not all_include(@evidence, news) { panic("only what was added is taken back") }
+  for item in 0..@evidence.size { @evidence[item] = @evidence[item].minus(news[item]) }
+}
+
+// Returns the weight of this way and one item, as a surprise.
+fn Tally.surprise(self, item: Int) -> Int {
+  proved require 0 <= item < @evidence.size
+
+  @start.checked_add(@evidence[item].surprise) else too_many_picks()
+}
+
+// Returns each item's weight over all of the ways, as a surprise. Every item has as many pairs, so
+// their means are in the same proportions as their sums.
+pub fn item_surprises(tallies: [Tally], size: Size) -> List<Int> {
+  proved require are_for(tallies, size)
+  claim result.size == size
+
+  var pairs = List.filled(tallies.size, 0), surprises = List.filled(size, 0)
+  for item in 0..size {
+    for way, tally in tallies { pairs[way] = tally.surprise(item) }
+    surprises[item] = pooled(pairs)
+  }
+
+  surprises
+}
+
+// Whether there are some tallies, and each has evidence for this many items.
+pub spec fn are_for(tallies: [Tally], size: Int) -> Bool {
+  tallies.size > 0 and every tally in tallies {
+    tally.start >= 0
+      and tally.evidence.size == size
+      and every total in tally.evidence { total.is_valid() }
+  }
+}

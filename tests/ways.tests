@@ -1,0 +1,126 @@
+// Searches with several ways of judging, mostly among three items on a line.
+
+import closest { Collection, Options, Person, Search, Way }
+import ../helpers { are_near }
+
+const person = Person { slip_rate: 0.2, sharpness: 1 }
+
+fn way_at(positions: [F64], starting_weight: F64 = 1.0) -> Way {
+  Way { collection: Collection.from_features(positions.map(x => [x])), person, starting_weight }
+}
+
+fn way_a(starting_weight: F64 = 1.0) -> Way { way_at([0.0, 1.0, 3.0], starting_weight) }
+fn way_b(starting_weight: F64 = 1.0) -> Way { way_at([0.0, 3.0, 1.0], starting_weight) }
+
+fn way_b_as_table() -> Way {
+  rows: List<List<F64>> = [[0.0, 3.0, 1.0], [3.0, 0.0, 2.0], [1.0, 2.0, 0.0]]
+  Way { collection: Collection.from_distances(rows), person }
+}
+
+fn pick(edit search: Search, closest: Int, times: Int = 1) {
+  for _ in 0..times { search.pick([1, 2], closest) }
+}
+
+fn expect_items(search: Search, expected: [F64]) {
+  expect are_near(search.probabilities(), expected, 1e-6)
+}
+
+fn favorite_items(search: Search) -> List<Int> {
+  search.favorites(search.collection.size).map(favorite => favorite.item)
+}
+
+test "picks update the probabilities, whether a way has features or a table" {
+  var search = Search.from_ways([way_a(), each(way_b(), way_b_as_table())])
+  expect_items(search, [0.333333, 0.333333, 0.333333])
+
+  pick(edit search, 1)
+  expect_items(search, [0.333333, 0.6, 0.066667])
+
+  pick(edit search, 1)
+  expect_items(search, [0.261261, 0.729730, 0.009009])
+  expect favorite_items(search) == [1, 0, 2]
+}
+
+test "rejections hold under every way, and undo restores everything" {
+  var search = Search.from_ways([way_a(), way_b()])
+  pick(edit search, 1)
+  after_pick = copy search
+
+  search.reject([1])
+  expect_items(search, [0.833333, 0.0, 0.166667])
+
+  search.reject([0, 2])
+  expect search.next_panel() is none and search.warning() == :all_rejected
+
+  _ = search.undo()
+  _ = search.undo()
+  expect search == after_pick
+}
+
+test "each way has its own person, and only the ratio of the starting weights matters" {
+  (heavy, light) = each((3.0, 1.0), (1.5e308, 0.5e308), (1.5e-323, 5e-324))
+  careless = Way { ..way_a(light), person: Person { slip_rate: 0.6, sharpness: 2 } }
+  var search = Search.from_ways([way_a(heavy), careless])
+
+  pick(edit search, 1)
+  expect_items(search, [0.408284, 0.502959, 0.088757])
+}
+
+test "items that tie under every way stay tied, in the collection's order" {
+  var search = Search.from_ways([
+    way_at([5.0, 1.0, 3.0, 5.0]),
+    way_at([0.0, 3.0, 1.0, 0.0], 0.3),
+    way_at([2.5, 4.0, 0.0, 2.5], 7.0),
+  ])
+
+  pick(edit search, 1, times: each(1, 7, 1000))
+  expect search.probabilities()[0] == search.probabilities()[3]
+  expect favorite_items(search) == [1, 0, 3, 2]
+}
+
+test "items that are too unlikely for a float rank by their weight over all the ways" {
+  // Item 0 is as well placed as item 3 under one way, but item 3 is that well placed under both.
+  var search = Search.from_ways([way_at([9.0, 1.0, 3.0, 9.0]), way_at([3.5, 1.0, 3.0, 9.0])])
+  pick(edit search, 1, times: 2000)
+  expect search.probabilities()[0] == search.probabilities()[3]
+  expect favorite_items(search) == [1, 3, 0, 2]
+}
+
+// Returns whether there's a warning after each of these picks, once all but one item is rejected.
+fn warnings(ways: [Way], only: Int, closest: Int, times: Size) -> List<Bool> {
+  var search = Search.from_ways(ways), are_warned = List<Bool>()
+  search.reject([0, 1, 2].filter(item => item != only))
+  for _ in 0..times {
+    pick(edit search, closest)
+    are_warned.push(search.warning() is not none)
+  }
+
+  are_warned
+}
+
+test "there's no warning while one way fits, however low its starting weight" {
+  ways = [way_a(), way_b(each(1.0, 1e-200))]
+  expect not warnings(ways, only: 0, closest: 2, times: 100).has(true)
+  expect warnings([way_a()], only: 0, closest: 2, times: 100).find(true) == 5
+}
+
+test "the warning comes once each way alone would give it, and an undo clears it" {
+  expect warnings([way_a()], only: 2, closest: 1, times: 3) == [false, true, true]
+  expect warnings([way_b()], only: 2, closest: 1, times: 3) == [false, false, true]
+  expect warnings([way_a(), way_b()], only: 2, closest: 1, times: 3) == [false, false, true]
+
+  var search = Search.from_ways([way_a(), way_b()])
+  search.reject([0, 1])
+  pick(edit search, 1, times: 3)
+  expect search.warning() == :nothing_fits
+  _ = search.undo()
+  expect search.warning() is none
+}
+
+test "a bad list of ways is refused" {
+  expect Search.from_ways([]) fails :empty
+  expect Search.from_ways([way_a(), way_b(), way_at([0.0, 1.0, 2.0, 3.0])]) fails :wrong_size(2)
+
+  weight = each(0.0, -1.0, F64.infinity(), F64.nan())
+  expect Search.from_ways([way_a(), way_b(weight)]) fails :bad_weight(1)
+}
