@@ -262,6 +262,20 @@ pub fn Search.probabilities(self) -> List<F64> {
 
 fn Search.surprises(self) -> List<Int> { tallies.item_surprises(@tallies, @collection.size) }
 
+// Returns the probability that the person judges in each way, in the order of `ways`. They're all 0
+// if every item has been rejected, and otherwise none is.
+pub fn Search.way_probabilities(self) -> List<F64> {
+  claim result.size == @ways.size
+  claim every probability in result {
+    if @remaining().is_empty() { probability == 0.0 } else { 0.0 < probability <= 1.0 }
+  }
+
+  remaining = @remaining()
+  if remaining.is_empty() { return List.filled(@ways.size, 0.0) }
+
+  evidence.shares_of(tallies.way_surprises(@tallies, @collection.size, remaining))
+}
+
 // Returns the likeliest items, best first. Of items that tie, the earlier one comes first.
 pub fn Search.favorites(self, count: Size) -> List<Favorite> {
   claim result.size == min(count, @remaining().size)

@@ -161,6 +161,14 @@ pub fn probabilities(surprises: [Int], items: [Int]) -> List<F64> {
   shares
 }
 
+// Returns the probability at each position, when none is ruled out.
+pub fn shares_of(surprises: [Int]) -> List<F64> {
+  proved require every surprise in surprises { surprise >= 0 }
+  claim result.size == surprises.size and every share in result { 0.0 < share <= 1.0 }
+
+  probabilities(surprises, List.filled_by(surprises.size, at => at))
+}
+
 // Returns how many times likelier the picks are from someone who guesses half the time than from
 // someone who wants one of these items and follows the model. It's for the item where that's
 // lowest, and may be infinite. The guesser wants either the same item or, just as likely, any item

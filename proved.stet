@@ -79,6 +79,7 @@ pub type Call =
   | undo
   | remaining
   | probabilities
+  | way_probabilities
   | favorites(Size)
   | warning
   | next_panel
@@ -104,6 +105,7 @@ pub fn make_any_call(edit search: Search, call: Call) {
     :undo => _ = search.undo()
     :remaining => _ = search.remaining()
     :probabilities => _ = search.probabilities()
+    :way_probabilities => _ = search.way_probabilities()
     :favorites(count) => _ = search.favorites(count)
     :warning => _ = search.warning()
     :next_panel => _ = search.next_panel()

@@ -52,6 +52,15 @@ pub fn item_surprises(tallies: [Tally], size: Size) -> List<Int> {
   surprises
 }
 
+// Returns each way's weight over these items, as a surprise.
+pub fn way_surprises(tallies: [Tally], size: Size, items: [Int]) -> List<Int> {
+  proved require are_for(tallies, size)
+  proved require not items.is_empty() and every item in items { 0 <= item < size }
+  claim result.size == tallies.size
+
+  tallies.map(tally => pooled(items.map(item => tally.surprise(item))))
+}
+
 // Whether there are some tallies, and each has evidence for this many items.
 pub spec fn are_for(tallies: [Tally], size: Int) -> Bool {
   tallies.size > 0 and every tally in tallies {

@@ -25,6 +25,10 @@ fn expect_items(search: Search, expected: [F64]) {
   expect are_near(search.probabilities(), expected, 1e-6)
 }
 
+fn expect_ways(search: Search, expected: [F64]) {
+  expect are_near(search.way_probabilities(), expected, 1e-6)
+}
+
 fn favorite_items(search: Search) -> List<Int> {
   search.favorites(search.collection.size).map(favorite => favorite.item)
 }
@@ -32,12 +36,15 @@ fn favorite_items(search: Search) -> List<Int> {
 test "picks update the probabilities, whether a way has features or a table" {
   var search = Search.from_ways([way_a(), each(way_b(), way_b_as_table())])
   expect_items(search, [0.333333, 0.333333, 0.333333])
+  expect_ways(search, [0.5, 0.5])
 
   pick(edit search, 1)
   expect_items(search, [0.333333, 0.6, 0.066667])
+  expect_ways(search, [0.566667, 0.433333])
 
   pick(edit search, 1)
   expect_items(search, [0.261261, 0.729730, 0.009009])
+  expect_ways(search, [0.590090, 0.409910])
   expect favorite_items(search) == [1, 0, 2]
 }
 
@@ -48,22 +55,72 @@ test "rejections hold under every way, and undo restores everything" {
 
   search.reject([1])
   expect_items(search, [0.833333, 0.0, 0.166667])
+  expect_ways(search, [0.666667, 0.333333])
 
   search.reject([0, 2])
+  expect search.way_probabilities() == [0.0, 0.0]
   expect search.next_panel() is none and search.warning() == :all_rejected
 
   _ = search.undo()
   _ = search.undo()
-  expect search == after_pick
+  expect search == after_pick and search.way_probabilities() == after_pick.way_probabilities()
 }
 
 test "each way has its own person, and only the ratio of the starting weights matters" {
   (heavy, light) = each((3.0, 1.0), (1.5e308, 0.5e308), (1.5e-323, 5e-324))
   careless = Way { ..way_a(light), person: Person { slip_rate: 0.6, sharpness: 2 } }
   var search = Search.from_ways([way_a(heavy), careless])
+  expect_ways(search, [0.75, 0.25])
 
   pick(edit search, 1)
   expect_items(search, [0.408284, 0.502959, 0.088757])
+  expect_ways(search, [0.754438, 0.245562])
+}
+
+test "a way survives any number of contrary picks, and catches up exactly" {
+  var search = Search.from_ways([way_a(), way_b()])
+  search.reject([1, 2])
+
+  pick(edit search, 1, times: 1000)
+  expect 0.0 < search.way_probabilities()[1] < 1e-300
+
+  pick(edit search, 2, times: 1000)
+  expect search.way_probabilities() == [0.5, 0.5]
+}
+
+test "a way that starts too far behind for a float can still win" {
+  var search = Search.from_ways([way_a(F64.max_value()), way_b(5e-324)])
+  search.reject([1, 2])
+  expect 0.0 < search.way_probabilities()[1] < 1e-300
+
+  // It starts 2,098 bits behind, and each pick is 7/3 times as likely under it.
+  pick(edit search, 2, times: 1716)
+  odds = (1716.0 * (7.0 / 3.0).log2() - 2098.0).exp2()
+  expect are_near(search.way_probabilities(), [1.0 / (1.0 + odds), odds / (1.0 + odds)], 1e-4)
+}
+
+test "a plain search has one way, which is certain" {
+  var search = Search(way_a().collection, Options { person })
+  pick(edit search, 1)
+  expect search.ways == [way_a()] and search.way_probabilities() == [1.0]
+}
+
+test "a search is resumed from its ways, options and answers" {
+  var search = Search.from_ways([way_a(0.2), way_b()], Options { seed: 5 })
+  pick(edit search, 1, times: 2)
+  _ = search.undo()
+  search.reject([1])
+  pick(edit search, 2)
+
+  var resumed = Search.from_ways(search.ways, search.options)
+  for answer in search.answers {
+    match answer {
+      :picked(panel, closest) => resumed.pick(panel, closest)
+      :rejected(items) => resumed.reject(items)
+    }
+  }
+
+  expect resumed == search and resumed.way_probabilities() == search.way_probabilities()
 }
 
 test "items that tie under every way stay tied, in the collection's order" {
