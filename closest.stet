@@ -9,7 +9,7 @@ import random
 import ./collection
 import ./drafts
 import ./evidence { Evidence, is_slip_at_worst, units_per_bit }
-import ./information { Forecast }
+import ./information { Forecast, mix_in }
 import ./person
 import ./tallies { Tally }
 import ./ways { are_usable, check_ways, starting_surprises }
@@ -60,7 +60,7 @@ pub BadAnswer is Shown {
   }
 }
 
-// Items to show together, and how much the answer is expected to tell the search.
+// Items to show together, and how much the answer is expected to tell about which item is wanted.
 pub data Panel { items: List<Int>, information: Bits }
 
 pub data Favorite { item: Int, probability: F64 }
@@ -356,13 +356,14 @@ pub fn Search.considered_panels(self) -> List<Panel> {
   claim result.is_empty() == @remaining().is_empty()
   claim every panel in result { @may_offer(panel.items) }
   claim every panel in result {
-    identical(panel.information, @information(panel.items, @probabilities()))
+    identical(panel.information, @information(panel.items, @probabilities(), @way_shares()))
   }
 
   remaining = @remaining()
   if remaining.is_empty() { return [] }
 
   probabilities = @probabilities()
+  way_shares = @way_shares()
   var rng = random.stream(@options.seed, @answers.size)
   proposed = drafts.propose(
     @collection,
@@ -374,25 +375,39 @@ pub fn Search.considered_panels(self) -> List<Panel> {
     edit rng,
   )
 
-  proposed.map(items => Panel { items, information: @information(items, probabilities) })
+  proposed.map(items => Panel {
+    items,
+    information: @information(items, probabilities, way_shares),
+  })
 }
 
-// Returns how much the answer to a panel of your own would be expected to tell the search.
+// Returns how much the answer to a panel of your own would be expected to tell the search about
+// which item is wanted. What it would only tell about the way doesn't count.
 pub fn Search.expected_information(self, panel: [Int]) -> Bits fails BadAnswer {
   check_panel(@collection, panel)
-  @information(panel, @probabilities())
+  @information(panel, @probabilities(), @way_shares())
 }
 
-fn Search.information(self, panel: [Int], probabilities: [F64]) -> Bits {
+fn Search.way_shares(self) -> List<List<F64>> { tallies.way_shares(@tallies, @collection.size) }
+
+fn Search.information(self, panel: [Int], probabilities: [F64], way_shares: [List<F64>]) -> Bits {
+  proved require way_shares.size == @ways.size and tallies.are_shares(way_shares, @collection.size)
   proved require probabilities.size == @collection.size
   proved require every probability in probabilities { 0.0 <= probability <= 1.0 }
   proved require every shown in panel { @collection.has(shown) }
 
-  var forecast = Forecast(panel.size), chances = List.filled(panel.size, 0.0)
+  var forecast = Forecast(panel.size)
+  var chances = List.filled(panel.size, 0.0), mixed = List.filled(panel.size, 0.0)
   for wanted, probability in probabilities {
     if probability == 0.0 { continue }
-    @ways[0].person.fill_chances(edit chances, @collection, panel, wanted)
-    forecast.add(probability, chances)
+
+    mixed.fill(0.0)
+    for at, way in @ways {
+      way.person.fill_chances(edit chances, way.collection, panel, wanted)
+      mix_in(edit mixed, way_shares[at][wanted], chances)
+    }
+
+    forecast.add(probability, mixed)
   }
 
   forecast.information()

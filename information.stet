@@ -38,6 +38,14 @@ pub fn Forecast.add(edit self, probability: F64, chances: [F64]) {
   @noise += probability * entropy(chances)
 }
 
+// Adds one way's part to the chances of each pick from someone who wants a given item. The ways are
+// mixed before a forecast sees them, so an answer that only tells them apart counts as noise.
+pub inline fn mix_in(edit mixed: [F64], share: F64, chances: [F64]) {
+  require mixed.size == chances.size
+
+  for place, chance in chances { mixed[place] += share * chance }
+}
+
 // Returns the mutual information between the answer and the wanted item, once the probabilities
 // that were added come to 1. It's highest when the picks are evenly divided, and each item clearly
 // leads to one of them.

@@ -1,6 +1,6 @@
 // The weight of each pair of a way and an item, and what those weights come to.
 
-import ./evidence { Evidence, all_include, pooled, too_many_picks }
+import ./evidence { Evidence, all_include, pooled, shares_of, too_many_picks }
 
 // What's known under one way of judging.
 pub data Tally {
@@ -59,6 +59,31 @@ pub fn way_surprises(tallies: [Tally], size: Size, items: [Int]) -> List<Int> {
   claim result.size == tallies.size
 
   tallies.map(tally => pooled(items.map(item => tally.surprise(item))))
+}
+
+// Returns a row for each way, which has that way's probability if each item is the one that's
+// wanted. These differ between items, since picks that suit one item by color may suit another by
+// weave.
+pub fn way_shares(tallies: [Tally], size: Size) -> List<List<F64>> {
+  proved require are_for(tallies, size)
+  claim result.size == tallies.size and are_shares(result, size)
+
+  var shares = List.filled_by(tallies.size, _ => List.filled(size, 1.0))
+  if tallies.size == 1 { return shares }
+
+  for item in 0..size {
+    for way, share in shares_of(tallies.map(tally => tally.surprise(item))) {
+      shares[way][item] = share
+    }
+  }
+
+  shares
+}
+
+pub spec fn are_shares(rows: [List<F64>], size: Int) -> Bool {
+  every row in rows {
+    row.size == size and every share in row { 0.0 <= share <= 1.0 }
+  }
 }
 
 // Whether there are some tallies, and each has evidence for this many items.

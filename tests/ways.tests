@@ -77,6 +77,20 @@ test "each way has its own person, and only the ratio of the starting weights ma
   expect_ways(search, [0.754438, 0.245562])
 }
 
+test "a panel is worth what it tells about the item, with the way unknown" {
+  var search = Search.from_ways([way_a(), each(way_b(), way_b_as_table())])
+  expect search.expected_information([1, 2]).is_near(0.354003, 1e-6)
+
+  pick(edit search, 1, times: 2)
+  expect search.expected_information([1, 2]).is_near(0.077328, 1e-6)
+}
+
+test "a panel that would only tell the ways apart is worth nothing" {
+  var search = Search.from_ways([way_a(), way_b()])
+  search.reject([1, 2])
+  expect search.expected_information([1, 2]) == 0.0
+}
+
 test "a way survives any number of contrary picks, and catches up exactly" {
   var search = Search.from_ways([way_a(), way_b()])
   search.reject([1, 2])
