@@ -366,10 +366,10 @@ pub fn Search.considered_panels(self) -> List<Panel> {
   way_shares = @way_shares()
   var rng = random.stream(@options.seed, @answers.size)
   proposed = drafts.propose(
-    @collection,
-    @ways[0].person,
+    @ways,
     remaining,
     probabilities,
+    way_shares,
     @options.panel_size,
     @options.drafts,
     edit rng,

@@ -2,9 +2,10 @@
 // on a large collection, and leaves the exact comparison to its caller.
 
 import random { Rng }
-import ./collection { Collection }
-import ./information { Forecast }
+import ./information { Forecast, mix_in }
 import ./person { Person }
+import ./tallies { are_shares }
+import ./ways { Way }
 
 // How many items are tried for a panel, and how many it's judged on, beyond the panel's own size.
 const spare_candidates = 48
@@ -16,26 +17,36 @@ type Sample {
   probabilities: List<F64>,
   candidate_count: Size,
 
+  // There's one of these for each way.
+  views: List<View>,
+}
+  claim @candidate_count <= @items.size and are_probabilities(@probabilities)
+  claim every view in @views { view.fits(@probabilities.size, @candidate_count) }
+
+// How a sample looks to someone who judges in one way.
+type View {
+  person: Person,
+
+  // For each item, the probability of this way if that item is wanted.
+  shares: List<F64>,
+
   // For each item, how far each candidate is from it.
   distances: List<List<F64>>,
 }
-  claim @candidate_count <= @items.size
-  claim @probabilities.size == @distances.size and are_probabilities(@probabilities)
-  claim every row in @distances {
-    row.size == @candidate_count and every distance in row { distance >= 0.0 }
-  }
 
 // Returns up to `count` different panels of the remaining items, each in the collection's order.
 pub fn propose(
-  collection: Collection,
-  person: Person,
+  ways: [Way],
   remaining: [Int],
   probabilities: [F64],
+  way_shares: [List<F64>],
   panel_size: Size,
   count: Size,
   edit rng: Rng,
 ) -> List<List<Int>> {
-  proved require probabilities.size == collection.size and can_draw(remaining, probabilities)
+  proved require can_draw(remaining, probabilities)
+  proved require every way in ways { way.collection.size == probabilities.size }
+  proved require way_shares.size == ways.size and are_shares(way_shares, probabilities.size)
   claim result.size <= max(count, 1)
   claim if count > 0 { result.size > 0 }
   claim every panel in result {
@@ -46,8 +57,8 @@ pub fn propose(
 
   (items, shares) = draw(remaining, probabilities, panel_size + spare_sample, edit rng)
   candidates = items.first_items(panel_size + spare_candidates)
-  distances = items.map(wanted => candidates.map(shown => collection.distance(wanted, shown)))
-  sample = Sample { items, probabilities: shares, candidate_count: candidates.size, distances }
+  views = List.filled_by(ways.size, at => View(ways[at], way_shares[at], items, candidates))
+  sample = Sample { items, probabilities: shares, candidate_count: candidates.size, views }
 
   // The first draft starts from the items that were drawn first, and the others start at random.
   var lineup = List.filled_by(candidates.size, candidate => candidate), panels = List<List<Int>>()
@@ -56,12 +67,25 @@ pub fn propose(
     invariant sample.are_candidates(lineup)
     invariant lineup.size == candidates.size and lineup.all_distinct(candidate => candidate)
 
-    sample.improve(edit lineup, panel_size, person)
+    sample.improve(edit lineup, panel_size)
     panels.push_unique(sample.items_of(lineup[..panel_size]))
     rng.shuffle(edit lineup)
   }
 
   panels
+}
+
+fn View.new(way: Way, shares: [F64], items: [Int], candidates: [Int]) -> View {
+  proved require shares.size == way.collection.size and are_probabilities(shares)
+  proved require every item in items { way.collection.has(item) }
+  proved require every item in candidates { way.collection.has(item) }
+  claim result.fits(items.size, candidates.size)
+
+  View {
+    person: way.person,
+    shares: items.map(item => shares[item]),
+    distances: items.map(wanted => candidates.map(shown => way.collection.distance(wanted, shown))),
+  }
 }
 
 // Draws different items, favoring the likely ones, and returns them with the share of the
@@ -103,15 +127,15 @@ fn draw(
 
 // The lineup holds every candidate, and its first few are the panel. This tries each of the others
 // in each place on the panel, and keeps the swaps that help.
-fn Sample.improve(self, edit lineup: [Int], panel_size: Size, person: Person) {
+fn Sample.improve(self, edit lineup: [Int], panel_size: Size) {
   proved require panel_size <= lineup.size and @are_candidates(lineup)
   claim is_permutation(lineup, old lineup)
 
-  var best = @information(lineup[..panel_size], person)
+  var best = @information(lineup[..panel_size])
   for place in 0..panel_size {
     for spare in panel_size..lineup.size {
       lineup.swap(place, spare)
-      bits = @information(lineup[..panel_size], person)
+      bits = @information(lineup[..panel_size])
       if bits > best { best = bits } else { lineup.swap(place, spare) }
     }
   }
@@ -126,15 +150,22 @@ fn Sample.items_of(self, panel: [Int]) -> List<Int> {
   panel.map(candidate => @items[candidate]).sorted()
 }
 
-fn Sample.information(self, panel: [Int], person: Person) -> F64 {
+fn Sample.information(self, panel: [Int]) -> F64 {
   proved require @are_candidates(panel)
 
-  var forecast = Forecast(panel.size), values = List.filled(panel.size, 0.0)
-  for row, distances in @distances {
-    for place, candidate in panel { values[place] = distances[candidate] }
+  var forecast = Forecast(panel.size)
+  var values = List.filled(panel.size, 0.0), mixed = List.filled(panel.size, 0.0)
+  for row, probability in @probabilities {
+    mixed.fill(0.0)
+    for view in @views {
+      distances = view.distances[row]
+      for place, candidate in panel { values[place] = distances[candidate] }
 
-    person.distances_to_chances(edit values)
-    forecast.add(@probabilities[row], values)
+      view.person.distances_to_chances(edit values)
+      mix_in(edit mixed, view.shares[row], values)
+    }
+
+    forecast.add(probability, mixed)
   }
 
   forecast.information()
@@ -158,4 +189,13 @@ spec fn are_probabilities(values: [F64]) -> Bool {
 
 spec fn Sample.are_candidates(self, lineup: [Int]) -> Bool {
   every candidate in lineup { 0 <= candidate < @candidate_count }
+}
+
+spec fn View.fits(self, item_count: Int, candidate_count: Int) -> Bool {
+  @shares.size == item_count
+    and are_probabilities(@shares)
+    and @distances.size == item_count
+    and every row in @distances {
+      row.size == candidate_count and every distance in row { distance >= 0.0 }
+    }
 }

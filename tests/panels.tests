@@ -1,6 +1,6 @@
 // Checks that the drafts follow the caller's options and distances.
 
-import closest { Collection, DraftCount, Options, Panel, Person, Search }
+import closest { Collection, DraftCount, Options, Panel, Person, Search, Way }
 import random { Rng }
 
 const size = 12
@@ -24,12 +24,34 @@ fn can_improve(search: Search, panel: Panel, place: Int) -> Bool {
   false
 }
 
-// On a collection this small, the sample is all of it. So the place that a draft filled last has
-// the very best item for it, unless the drafts' model differs in some way from the search's.
 test "drafts are judged by the caller's person and distances, and by the answers so far" {
   var rng = random.new(each(0..8))
   person = Person { slip_rate: each(0.001, 0.99), sharpness: each(1, 30) }
-  var search = Search(lopsided_table(edit rng), Options { panel_size: 3, person })
+  expect_good_drafts(Search(lopsided_table(edit rng), Options { panel_size: 3, person }), edit rng)
+}
+
+test "drafts are judged by every way, at its present probability for each item" {
+  var rng = random.new(each(0..8))
+  ways = [
+    Way {
+      collection: lopsided_table(edit rng),
+      person: Person {},
+      starting_weight: each(1e-9, 1.0),
+    },
+    Way { collection: lopsided_table(edit rng), person: Person { slip_rate: 0.01, sharpness: 30 } },
+    Way {
+      collection: lopsided_table(edit rng),
+      person: Person { slip_rate: 0.5, sharpness: 2 },
+      starting_weight: 3.0,
+    },
+  ]
+
+  expect_good_drafts(Search.from_ways(ways, Options { panel_size: 3 }), edit rng)
+}
+
+// On a collection this small, the sample is all of it. So the place that a draft filled last has
+// the very best item for it, unless the drafts' model differs in some way from the search's.
+fn expect_good_drafts(take search: Search, edit rng: Rng) {
   for _ in 0..3 {
     for panel in search.considered_panels() {
       expect [0, 1, 2].any(place => not can_improve(search, panel, place))
