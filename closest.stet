@@ -401,10 +401,15 @@ fn Search.information(self, panel: [Int], probabilities: [F64], way_shares: [Lis
   for wanted, probability in probabilities {
     if probability == 0.0 { continue }
 
-    mixed.fill(0.0)
-    for at, way in @ways {
-      way.person.fill_chances(edit chances, way.collection, panel, wanted)
-      mix_in(edit mixed, way_shares[at][wanted], chances)
+    // Mixing would give the same for one way, but more slowly.
+    if @ways is [way] {
+      way.person.fill_chances(edit mixed, way.collection, panel, wanted)
+    } else {
+      mixed.fill(0.0)
+      for at, way in @ways {
+        way.person.fill_chances(edit chances, way.collection, panel, wanted)
+        mix_in(edit mixed, way_shares[at][wanted], chances)
+      }
     }
 
     forecast.add(probability, mixed)

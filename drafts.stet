@@ -154,21 +154,31 @@ fn Sample.information(self, panel: [Int]) -> F64 {
   proved require @are_candidates(panel)
 
   var forecast = Forecast(panel.size)
-  var values = List.filled(panel.size, 0.0), mixed = List.filled(panel.size, 0.0)
+  var chances = List.filled(panel.size, 0.0), mixed = List.filled(panel.size, 0.0)
   for row, probability in @probabilities {
-    mixed.fill(0.0)
-    for view in @views {
-      distances = view.distances[row]
-      for place, candidate in panel { values[place] = distances[candidate] }
-
-      view.person.distances_to_chances(edit values)
-      mix_in(edit mixed, view.shares[row], values)
+    // Mixing would give the same for one way, but more slowly.
+    if @views is [view] {
+      view.fill_chances(edit mixed, panel, row)
+    } else {
+      mixed.fill(0.0)
+      for view in @views {
+        view.fill_chances(edit chances, panel, row)
+        mix_in(edit mixed, view.shares[row], chances)
+      }
     }
 
     forecast.add(probability, mixed)
   }
 
   forecast.information()
+}
+
+// Fills in the chance that each candidate on a panel is picked by someone who wants a row's item.
+inline fn View.fill_chances(self, edit chances: [F64], panel: [Int], row: Int) {
+  distances = @distances[row]
+  for place, candidate in panel { chances[place] = distances[candidate] }
+
+  @person.distances_to_chances(edit chances)
 }
 
 // Whether each chosen item is one of these, and none is chosen twice.

@@ -43,6 +43,8 @@ pub fn item_surprises(tallies: [Tally], size: Size) -> List<Int> {
   proved require are_for(tallies, size)
   claim result.size == size
 
+  if tallies is [only] { return List.filled_by(size, item => only.surprise(item)) }
+
   var pairs = List.filled(tallies.size, 0), surprises = List.filled(size, 0)
   for item in 0..size {
     for way, tally in tallies { pairs[way] = tally.surprise(item) }
