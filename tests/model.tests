@@ -1,34 +1,45 @@
 // Compares a search with a slow, plain model that's worked out afresh from the answers.
 
-import closest { Answer, Collection, Options, Person, Search }
+import closest { Answer, Collection, Options, Person, Search, Way }
 import ../helpers { are_near }
 
+const size = 6
+
+// A way of judging items that lie on a line.
+type Line { positions: [F64; 6], slip_rate: F64, sharpness: Int, weight: F64 = 1.0 }
+
 // Items 1 and 2 are twins, and 0 and 3 are equally far from them.
-const positions = [0.0, 2.0, 2.0, 4.0, 5.0, 11.0]
-const slip_rate = 0.15
-const sharpness = 3
+const plain = Line { positions: [0.0, 2.0, 2.0, 4.0, 5.0, 11.0], slip_rate: 0.15, sharpness: 3 }
+const careless = Line { ..plain, slip_rate: 0.6, sharpness: 1, weight: 0.02 }
+
+const shuffled = Line {
+  positions: [7.0, 0.0, 9.0, 1.0, 7.0, 3.0],
+  slip_rate: 0.05,
+  sharpness: 5,
+  weight: 3.0,
+}
 
 type Item = Int where 0 <= it < 6
 type Step = pick(closest: Item, others: List<Item>) | reject(Item) | undo
 
 // Returns the chance that someone who wants one item picks another from a panel.
-fn chance(wanted: Int, panel: [Int], picked: Int) -> F64 {
+fn Line.chance(self, wanted: Int, panel: [Int], picked: Int) -> F64 {
   // The tiny distance stands in for 0, whose appeal would be infinite.
   appeals = panel.map(shown => {
-    ((positions[wanted] - positions[shown]).abs() + 1e-30).pow(-F64(sharpness))
+    ((@positions[wanted] - @positions[shown]).abs() + 1e-30).pow(-F64(@sharpness))
   })
 
   appeal = appeals[panel.find(picked) else panic("the pick is on the panel")]
-  slip_rate / F64(panel.size) + (1.0 - slip_rate) * appeal / appeals.sum()
+  @slip_rate / F64(panel.size) + (1.0 - @slip_rate) * appeal / appeals.sum()
 }
 
 // It's a logarithm because a few hundred picks would take the product to 0, as if by a rejection.
-fn log_likelihood(wanted: Int, answers: [Answer], guess_rate: F64 = 0.0) -> F64 {
+fn Line.log_likelihood(self, wanted: Int, answers: [Answer], guess_rate: F64 = 0.0) -> F64 {
   var sum = 0.0
   for answer in answers {
     sum += match answer {
       :picked(panel, picked) => {
-        (guess_rate / F64(panel.size) + (1.0 - guess_rate) * chance(wanted, panel, picked)).ln()
+        (guess_rate / F64(panel.size) + (1.0 - guess_rate) * @chance(wanted, panel, picked)).ln()
       }
       :rejected(items) => if items.has(wanted) { -F64.infinity() } else { 0.0 }
     }
@@ -38,29 +49,45 @@ fn log_likelihood(wanted: Int, answers: [Answer], guess_rate: F64 = 0.0) -> F64 
 }
 
 fn are_possible(answers: [Answer]) -> List<Bool> {
-  List.filled_by(positions.size, item => log_likelihood(item, answers).is_finite())
+  List.filled_by(
+    size,
+    item => not answers.any(answer => answer is :rejected(items) and items.has(item)),
+  )
 }
 
-fn posterior(answers: [Answer]) -> List<F64> {
-  logs = List.filled_by(positions.size, item => log_likelihood(item, answers))
-  logs.map(own => if own.is_finite() {
-    1.0 / logs.map(log => (log - own).exp()).sum()
+// Returns each pair's share of the weight of all the pairs, by way and then by item.
+fn pair_shares(lines: [Line], answers: [Answer]) -> List<List<F64>> {
+  logs = lines.map(
+    line => List.filled_by(size, item => line.weight.ln() + line.log_likelihood(item, answers))
+  )
+  all_logs = logs.flat_map(row => copy row)
+  logs.map(row => row.map(own => if own.is_finite() {
+    1.0 / all_logs.map(log => (log - own).exp()).sum()
   } else {
     0.0
-  })
+  }))
 }
 
-fn uncertainty(answers: [Answer]) -> F64 {
-  posterior(answers).map(p => if p == 0.0 { 0.0 } else { -p * p.log2() }).sum()
+fn posterior(lines: [Line], answers: [Answer]) -> List<F64> {
+  shares = pair_shares(lines, answers)
+  List.filled_by(size, item => shares.map(row => row[item]).sum())
+}
+
+// This is about the item alone, and not the way.
+fn uncertainty(lines: [Line], answers: [Answer]) -> F64 {
+  posterior(lines, answers).map(p => if p == 0.0 { 0.0 } else { -p * p.log2() }).sum()
 }
 
 // Returns how much less uncertain we'd be after the answer to a panel, on average.
-fn expected_gain(answers: [Answer], panel: [Int]) -> F64 {
-  var gain = uncertainty(answers)
+fn expected_gain(lines: [Line], answers: [Answer], panel: [Int]) -> F64 {
+  shares = pair_shares(lines, answers)
+  var gain = uncertainty(lines, answers)
   for picked in panel {
-    uncertainty_after = uncertainty(answers + [Answer.picked(panel, picked)])
-    for wanted, probability in posterior(answers) {
-      gain -= probability * chance(wanted, panel, picked) * uncertainty_after
+    uncertainty_after = uncertainty(lines, answers + [Answer.picked(panel, picked)])
+    for way, line in lines {
+      for wanted, share in shares[way] {
+        gain -= share * line.chance(wanted, panel, picked) * uncertainty_after
+      }
     }
   }
 
@@ -68,21 +95,30 @@ fn expected_gain(answers: [Answer], panel: [Int]) -> F64 {
 }
 
 fn expect_favorites(search: Search, expected: [F64]) {
-  favorites = search.favorites(positions.size)
+  favorites = search.favorites(size)
   expect favorites.map(favorite => favorite.item).sorted() == search.remaining()
   expect favorites.map(favorite => -favorite.probability).is_sorted()
   expect favorites.all(favorite => favorite.probability.is_near(expected[favorite.item], 1e-6))
 }
 
-fn expect_warning(search: Search, answers: [Answer]) {
-  picks = answers.filter(answer => answer is :picked(_, _))
-  guessing = List.filled_by(positions.size, item => log_likelihood(item, picks, 0.5))
-  odds = search.remaining().map(item => {
-    following = log_likelihood(item, answers)
-    ratios = guessing.map(log => (log - following).exp())
-    (ratios[item] + ratios.sum() / F64(positions.size)) / 2.0
-  })
+fn expect_ways(search: Search, lines: [Line], answers: [Answer]) {
+  probabilities = search.way_probabilities()
+  expect are_near(probabilities, pair_shares(lines, answers).map(row => row.sum()), 1e-6)
+  expect probabilities.all(p => (p > 0.0) == are_possible(answers).has(true))
+}
 
+fn Line.odds_of_guessing(self, items: [Int], answers: [Answer]) -> List<F64> {
+  picks = answers.filter(answer => answer is :picked(_, _))
+  guessing = List.filled_by(size, item => @log_likelihood(item, picks, 0.5))
+  items.map(item => {
+    following = @log_likelihood(item, answers)
+    ratios = guessing.map(log => (log - following).exp())
+    (ratios[item] + ratios.sum() / F64(size)) / 2.0
+  })
+}
+
+fn expect_warning(search: Search, lines: [Line], answers: [Answer]) {
+  odds = lines.flat_map(line => line.odds_of_guessing(search.remaining(), answers))
   if odds.is_empty() {
     expect search.warning() == :all_rejected
   } else if odds.all(each => each > 2.0001) {
@@ -92,7 +128,7 @@ fn expect_warning(search: Search, answers: [Answer]) {
   }
 }
 
-fn expect_panel(search: Search, answers: [Answer]) {
+fn expect_panel(search: Search, lines: [Line], answers: [Answer]) {
   possible = are_possible(answers)
   remaining = possible.count(is_possible => is_possible)
   panel = search.next_panel() else {
@@ -102,27 +138,38 @@ fn expect_panel(search: Search, answers: [Answer]) {
 
   expect Set.of(panel.items).size == panel.items.size and panel.items.size == min(remaining, 3)
   expect panel.items.all(item => possible[item])
-  expect panel.information.is_near(expected_gain(answers, panel.items), 1e-5)
+  expect panel.information.is_near(expected_gain(lines, answers, panel.items), 1e-5)
   for other in search.considered_panels() {
-    expect expected_gain(answers, other.items) <= panel.information + 1e-5
+    expect expected_gain(lines, answers, other.items) <= panel.information + 1e-5
   }
 }
 
-fn expect_agreement(steps: [Step]) {
-  collection = Collection.from_features(positions.map(x => [x]))
-  var search = Search(collection, Options {
-    panel_size: 3,
-    false_alarm_rate: 0.5,
-    person: Person { slip_rate, sharpness },
-  })
+fn Line.way(self) -> Way {
+  Way {
+    collection: Collection.from_features(@positions.map(x => [x])),
+    person: Person { slip_rate: @slip_rate, sharpness: @sharpness },
+    starting_weight: @weight,
+  }
+}
 
+// One line makes a plain search, and more make one from ways.
+fn search_on(lines: [Line]) -> Search {
+  ways = lines.map(line => line.way())
+  options = Options { panel_size: 3, false_alarm_rate: 0.5 }
+  [only] = ways else return Search.from_ways(ways, options)
+  Search(only.collection, Options { ..options, person: only.person })
+}
+
+fn expect_agreement(lines: [Line], steps: [Step]) {
+  var search = search_on(lines)
   var answers = List<Answer>(), earlier = List<Search>()
   for step in steps {
     match step {
       :pick(picked, others) => {
         var panel = Set.of(others.map(item => Int(item))).keys()
         panel.push_unique(picked)
-        expect search.expected_information(panel).is_near(expected_gain(answers, panel), 1e-5)
+        expect search.expected_information(panel)
+          .is_near(expected_gain(lines, answers, panel), 1e-5)
         earlier.push(search)
         search.pick(panel, picked)
         answers.push(:picked(panel, picked))
@@ -138,20 +185,29 @@ fn expect_agreement(steps: [Step]) {
       }
     }
 
-    expected = posterior(answers)
+    expected = posterior(lines, answers)
     expect search.answers == answers
     expect are_near(search.probabilities(), expected, 1e-6)
     expect search.probabilities().map(p => p > 0.0) == are_possible(answers)
     expect_favorites(search, expected)
-    expect_panel(search, answers)
-    expect_warning(search, answers)
+    expect_ways(search, lines, answers)
+    expect_panel(search, lines, answers)
+    expect_warning(search, lines, answers)
   }
 }
 
 test "a search agrees with the model after any answers" (steps: List<Step>) {
-  expect_agreement(steps)
+  expect_agreement([plain], steps)
 }
 
 test "a search agrees with the model once some weights are too small for a float" {
-  expect_agreement(List.filled(270, Step.pick(1, [5, 3, 5])))
+  expect_agreement([plain], List.filled(270, Step.pick(1, [5, 3, 5])))
+}
+
+test "a search with several ways agrees with the model after any answers" (steps: List<Step>) {
+  expect_agreement([careless, shuffled, plain], steps)
+}
+
+test "a search agrees with the model once a way's weights are too small for a float" {
+  expect_agreement([shuffled, plain], List.filled(270, Step.pick(3, [0, 1])))
 }
