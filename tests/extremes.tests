@@ -1,6 +1,6 @@
 // Runs searches with odd collections and options, and checks what must hold for all of them.
 
-import closest { Collection, FalseAlarmRate, Options, Person, Search }
+import closest { Collection, FalseAlarmRate, Options, Person, Search, Way }
 
 type Finite = F64 where it.is_finite()
 type SmallPanel = Int where 2 <= it <= 6
@@ -40,4 +40,73 @@ test "a table with the smallest and largest distances can be searched" {
   search.pick([1, 2], closest: 2)
   expect search.favorites(3).map(favorite => favorite.item) == [2, 0, 1]
   expect search.next_panel() is some(panel) and 0.0 < panel.information < 1.0
+}
+
+type Weight = F64 where 0.0 < it <= F64.max_value()
+type OddWay { positions: [Finite; 5], person: Person, weight: Weight }
+type Item = Int where 0 <= it < 5
+type Step = pick(place: u8) | reject(Item) | undo
+
+fn OddWay.way(self) -> Way {
+  collection = Collection.from_features(@positions.map(x => [F64(x)]))
+  Way { collection, person: @person, starting_weight: @weight }
+}
+
+fn apply(edit search: Search, step: Step, panel: [Int]) {
+  match step {
+    :pick(place) => search.pick(panel, panel[Int(place) % panel.size])
+    :reject(item) => search.reject([Int(item)])
+    :undo => _ = search.undo()
+  }
+}
+
+// Any panel will do once every item has been rejected.
+fn next_items(search: Search) -> List<Int> { search.next_panel()?.items else [0, 1] }
+
+test "any ways stay possible, and warn exactly when each would alone" (
+  odd_ways: [OddWay; 3],
+  false_alarm_rate: FalseAlarmRate,
+  steps: List<Step>,
+) {
+  ways = odd_ways.map(odd => odd.way())
+  options = Options { panel_size: 3, false_alarm_rate, drafts: 2 }
+  var search = Search.from_ways(ways, options)
+  var alone = ways.map(way => Search(way.collection, Options { ..options, person: way.person }))
+
+  for step in steps {
+    panel = next_items(search)
+    apply(edit search, step, panel)
+    for edit other in alone { apply(edit other, step, panel) }
+
+    expect search.warning()
+      == if alone.any(other => other.warning() is none) { none } else { alone[0].warning() }
+    if search.remaining().is_empty() { continue }
+
+    (by_item, by_way) = (search.probabilities(), search.way_probabilities())
+    expect by_item.sum().is_near(1.0, 1e-9) and search.remaining().all(item => by_item[item] > 0.0)
+    expect by_way.sum().is_near(1.0, 1e-9) and by_way.all(probability => probability > 0.0)
+  }
+}
+
+test "a list of one way is exactly a plain search, whatever its weight and the options' person" (
+  odd: OddWay,
+  unused: Person,
+  false_alarm_rate: FalseAlarmRate,
+  seed: Int,
+  steps: List<Step>,
+) {
+  options = Options { panel_size: 3, person: unused, false_alarm_rate, seed }
+  var listed = Search.from_ways([odd.way()], options)
+  var plain = Search(odd.way().collection, Options { ..options, person: odd.person })
+
+  for step in steps {
+    panel = next_items(plain)
+    apply(edit listed, step, panel)
+    apply(edit plain, step, panel)
+
+    expect listed.probabilities() == plain.probabilities()
+      and listed.favorites(5) == plain.favorites(5)
+    expect listed.considered_panels() == plain.considered_panels()
+      and listed.warning() == plain.warning()
+  }
 }
