@@ -8,11 +8,11 @@ must only panic explicitly
 import random
 import ./collection
 import ./drafts
-import ./evidence { Evidence, is_slip_at_worst, units_per_bit }
-import ./information { Forecast, mix_in }
+import ./evidence { Evidence, is_slip_at_worst, surprise_of_mean, units_per_bit }
+import ./information { Forecast, are_bounded, mix_in }
 import ./person
 import ./tallies { Tally }
-import ./ways { are_usable, check_ways, starting_surprises }
+import ./ways { are_usable, check_ways, start_of, starting_surprises }
 
 pub type Collection = collection.Collection
 pub type BadCollection = collection.BadCollection
@@ -112,7 +112,8 @@ pub fn Search.new(collection: Collection, options: Options = Options {}) -> Sear
   claim identical(result.collection, collection) and identical(result.options, options)
   claim identical(result.ways, [Way { collection, person: options.person }])
 
-  new_search([Way { collection, person: options.person }], options)
+  way = Way { collection, person: options.person }
+  Search { collection, options, ways: [way], answers: [], tallies: [Tally(0, collection.size)] }
 }
 
 // Starts a search for someone who judges closeness in one of these ways, and learns which.
@@ -126,12 +127,6 @@ pub fn Search.from_ways(ways: [Way], options: Options = Options {}) -> Search fa
   claim if succeeds { identical(result.collection, ways[0].collection) }
 
   check_ways(ways)
-  new_search(ways, options)
-}
-
-fn new_search(ways: [Way], options: Options) -> Search {
-  proved require are_usable(ways)
-
   collection = ways[0].collection
   Search {
     collection,
@@ -170,6 +165,23 @@ pub fn Search.pick(edit self, panel: [Int], closest: Int) fails BadAnswer {
   if not panel.has(closest) { fail :not_on_panel(closest) }
 
   for at, way in @ways {
+    invariant @tallies.size == @ways.size and tallies.are_for(@tallies, @collection.size)
+    invariant every done in 0..at {
+      differ_by(Answer.picked(panel, closest), @ways[done], (old @tallies)[done], @tallies[done])
+    }
+
+    invariant every done in 0..at {
+      every item in 0..@collection.size {
+        is_slip_at_worst(
+          @tallies[done].pair(item) - (old @tallies)[done].pair(item),
+          @ways[done].person,
+          panel.size,
+        )
+      }
+    }
+
+    invariant every later in at..@ways.size { identical(@tallies[later], (old @tallies)[later]) }
+
     @tallies[at].add(evidence.of_pick(way.collection, way.person, panel, closest))
   }
 
@@ -211,7 +223,25 @@ pub fn Search.undo(edit self) -> Answer? {
   answer = try @answers.pop()
   if answer is :picked(panel, closest) {
     for at, way in @ways {
-      @tallies[at].take_back(evidence.of_pick(way.collection, way.person, panel, closest))
+      invariant @tallies.size == @ways.size and tallies.are_for(@tallies, @collection.size)
+      invariant every done in 0..at {
+        differ_by(answer, @ways[done], @tallies[done], (old @tallies)[done])
+      }
+
+      invariant every later in at..@ways.size { identical(@tallies[later], (old @tallies)[later]) }
+
+      news = evidence.of_pick(way.collection, way.person, panel, closest)
+      prove if (old self).adds_up() {
+        every item, total in @tallies[at].evidence { total.includes(news[item]) }
+      } by {
+        evidence_includes_latest_answer(old self)
+      }
+
+      if not evidence.all_include(@tallies[at].evidence, news) {
+        panic("only what was added is taken back")
+      }
+
+      @tallies[at].take_back(news)
     }
   }
 
@@ -254,13 +284,30 @@ pub fn Search.probabilities(self) -> List<F64> {
 
   // This is far above the floor for a share that's too small for a float, so it's the item's own.
   claim every item, probability in result {
-    if @is_remaining(item) and @trails_by_at_most(item, bits: 900) { probability >= 1e-300 }
+    if @is_remaining(item)
+        and @trails_by_at_most(item, bits: if @ways.size == 1 { 900 } else { 800 }) {
+      probability >= 1e-300
+    }
   }
 
   evidence.probabilities(@surprises(), @remaining())
 }
 
-fn Search.surprises(self) -> List<Int> { tallies.item_surprises(@tallies, @collection.size) }
+fn Search.surprises(self) -> List<Int> {
+  claim result.size == @collection.size
+  claim every item, surprise in result { surprise >= 0 and surprise == @surprise(item) }
+  claim every item, surprise in result {
+    any way in 0..@ways.size { @pair_surprise(way, item) <= surprise }
+  }
+
+  claim every item, surprise in result {
+    every way in 0..@ways.size {
+      surprise <= @pair_surprise(way, item) + if @ways.size == 1 { 0 } else { 67 * units_per_bit }
+    }
+  }
+
+  tallies.item_surprises(@tallies, @collection.size)
+}
 
 // Returns the probability that the person judges in each way, in the order of `ways`. They're all 0
 // if every item has been rejected, and otherwise none is.
@@ -269,6 +316,13 @@ pub fn Search.way_probabilities(self) -> List<F64> {
   claim every probability in result {
     if @remaining().is_empty() { probability == 0.0 } else { 0.0 < probability <= 1.0 }
   }
+
+  claim @remaining().is_empty()
+    or evidence.are_in_proportion(
+      result,
+      tallies.way_surprises(@tallies, @collection.size, @remaining()),
+      range_list(0, @ways.size),
+    )
 
   remaining = @remaining()
   if remaining.is_empty() { return List.filled(@ways.size, 0.0) }
@@ -328,6 +382,10 @@ pub fn Search.warning(self) -> Warning? {
 
   remaining = @remaining()
   if remaining.is_empty() { return :all_rejected }
+
+  prove if @adds_up() and (every answer in @answers { answer is not :picked(_, _) }) {
+    evidence.beats_guessing(@tallies[0].evidence, remaining[0])
+  }
 
   // Starting weights play no part, so the rate holds for someone who follows an unlikely way too.
   for tally in @tallies {
@@ -407,6 +465,8 @@ fn Search.information(self, panel: [Int], probabilities: [F64], way_shares: [Lis
     } else {
       mixed.fill(0.0)
       for at, way in @ways {
+        invariant are_bounded(mixed)
+
         way.person.fill_chances(edit chances, way.collection, panel, wanted)
         mix_in(edit mixed, way_shares[at][wanted], chances)
       }
@@ -426,12 +486,47 @@ pub proof fn answers_settle_a_search(a: Search, b: Search) {
   claim identical(a, b)
 }
 
+// The warning comes exactly when it would in a search with each way alone.
+pub proof fn warns_as_each_way_alone(search: Search, alone: [Search]) {
+  require search.adds_up(), alone.size == search.ways.size
+  require every at, other in alone { other.adds_up() and other.follows_only(search, way: at) }
+  claim if search.warning() returns warning {
+    if every other in alone { other.warning() returns _ } {
+      (warning is none) == any other in alone { other.warning() is none }
+    }
+  }
+
+  prove every at, other in alone {
+    identical(other.tallies[0].evidence, search.tallies[at].evidence)
+      and other.remaining() == search.remaining()
+  } by {
+    has_same_evidence(other, search, at)
+  }
+}
+
+proof fn has_same_evidence(alone: Search, search: Search, way: Int) {
+  require alone.adds_up(), search.adds_up(), alone.follows_only(search, way)
+  claim identical(alone.tallies[0].evidence, search.tallies[way].evidence)
+  claim alone.remaining() == search.remaining()
+}
+
+// Items that tie under every way have the same weight.
+pub proof fn ties_are_kept(search: Search, a: Int, b: Int) {
+  require every way in 0..search.ways.size {
+    search.pair_surprise(way, a) == search.pair_surprise(way, b)
+  }
+
+  claim search.surprise(a) == search.surprise(b)
+
+  prove tallies.pairs_of_item(search.tallies, a) == tallies.pairs_of_item(search.tallies, b)
+}
+
 // So undo never takes back more than was added.
 internal proof fn evidence_includes_latest_answer(search: Search) {
   require search.adds_up()
   claim if search.answers.last() is some(:picked(panel, closest)) {
     every at, way in search.ways {
-      if known_news(way, panel, closest) returns some(news) {
+      if known_news(way.collection, way.person, panel, closest) returns some(news) {
         every item, total in search.tallies[at].evidence { total.includes(news[item]) }
       }
     }
@@ -447,37 +542,70 @@ pub spec fn Search.is_remaining(self, item: Int) -> Bool {
 
 // Whether the running totals of the evidence come to just what the answers say, under each way.
 pub spec fn Search.adds_up(self) -> Bool {
-  every at, way in @ways { adds_up_under(way, @answers, @tallies[at].evidence) }
+  every at, way in @ways {
+    @tallies[at].start == start_of(@ways, at)
+      and adds_up_under(way, @answers, @tallies[at].evidence)
+  }
 }
 
 spec fn adds_up_under(way: Way, answers: [Answer], totals: [Evidence]) -> Bool {
   every item, total in totals {
-    total.surprise == answers.sum(answer => answer.news(way, item).surprise)
+    total.surprise == answers.sum(answer => answer.news(way.collection, way.person, item).surprise)
       and total.surprise_if_guessing
-        == answers.sum(answer => answer.news(way, item).surprise_if_guessing)
+        == answers.sum(answer => answer.news(way.collection, way.person, item).surprise_if_guessing)
   }
+}
+
+// Whether one answer is all that separates two of a way's tallies.
+spec fn differ_by(answer: Answer, way: Way, before: Tally, after: Tally) -> Bool {
+  after.start == before.start
+    and after.evidence.size == before.evidence.size
+    and every item, total in after.evidence {
+      total.is_sum_of(before.evidence[item], answer.news(way.collection, way.person, item))
+    }
 }
 
 // The weight of a way and an item, as -log2 of it in units of 2^-24 bits. It's the way's starting
 // weight, times the chance of the picks under that way if this were the wanted item.
 pub spec fn Search.pair_surprise(self, way: Int, item: Int) -> Int {
   tally = @tallies.get(way) else return 0
-  tally.start + (tally.evidence.get(item)?.surprise else 0)
+  tally.pair(item)
 }
 
-// How unlikely the picks would be if this were the wanted item, with the way unknown.
-pub spec fn Search.surprise(self, item: Int) -> Int { @surprises().get(item) else 0 }
+// The mean weight of an item's pairs, in the same units. With one way, it's how unlikely the picks
+// would be if this were the wanted item.
+pub spec fn Search.surprise(self, item: Int) -> Int {
+  surprise_of_mean(tallies.pairs_of_item(@tallies, item))
+}
 
 // Whether the picks favor one item over another, or they tie and it's the earlier.
 pub spec fn Search.ranks_above(self, item: Int, other: Int) -> Bool {
   @surprise(item) < @surprise(other) or (@surprise(item) == @surprise(other) and item < other)
 }
 
-// Whether the picks make an item at least 2^-bits times as likely as each one that remains.
+// Whether one of an item's pairs weighs at least 2^-bits times as much as each pair that remains.
 pub spec fn Search.trails_by_at_most(self, item: Int, bits: Int) -> Bool {
-  every other in 0..@collection.size {
-    if @is_remaining(other) { @surprise(item) - @surprise(other) <= bits * units_per_bit }
+  any way in 0..@ways.size { @leads(@pair_surprise(way, item) - bits * units_per_bit) }
+}
+
+// Whether no pair whose item remains is heavier than this.
+pub spec fn Search.leads(self, surprise: Int) -> Bool {
+  every way in 0..@ways.size {
+    every item in 0..@collection.size {
+      if @is_remaining(item) { surprise <= @pair_surprise(way, item) }
+    }
   }
+}
+
+// Whether this search has just one of another's ways, at any starting weight, and has the same
+// answers and false-alarm rate.
+pub spec fn Search.follows_only(self, search: Search, way: Int) -> Bool {
+  @ways.size == 1
+    and 0 <= way < search.ways.size
+    and identical(@ways[0].collection, search.ways[way].collection)
+    and identical(@ways[0].person, search.ways[way].person)
+    and @answers == search.answers
+    and identical(@options.false_alarm_rate, search.options.false_alarm_rate)
 }
 
 pub spec fn Answer.rejects(self, item: Int) -> Bool { self is :rejected(items) and items.has(item) }
@@ -497,20 +625,25 @@ spec fn Answer.is_valid_in(self, collection: Collection) -> Bool {
 }
 
 // What one answer adds to an item's evidence under one way.
-spec fn Answer.news(self, way: Way, item: Int) -> Evidence {
+spec fn Answer.news(self, collection: Collection, person: Person, item: Int) -> Evidence {
   claim result.is_valid()
 
   :picked(panel, closest) = self else return Evidence {}
-  if not way.collection.has(item) { return Evidence {} }
-  news = known_news(way, panel, closest) else return Evidence {}
+  if not collection.has(item) { return Evidence {} }
+  news = known_news(collection, person, panel, closest) else return Evidence {}
   news[item]
 }
 
 // Only proofs call this, and to them it's none if the call would panic. It tests its arguments,
 // since a `proved require` here can't be proved in a program that imports the package.
-fn known_news(way: Way, panel: [Int], closest: Int) -> List<Evidence>? {
-  if not panel.has(closest) or not panel.all(shown => way.collection.has(shown)) { return none }
-  evidence.of_pick(way.collection, way.person, panel, closest)
+fn known_news(
+  collection: Collection,
+  person: Person,
+  panel: [Int],
+  closest: Int,
+) -> List<Evidence>? {
+  if not panel.has(closest) or not panel.all(shown => collection.has(shown)) { return none }
+  evidence.of_pick(collection, person, panel, closest)
 }
 
 spec fn is_panel_of(collection: Collection, panel: [Int]) -> Bool {

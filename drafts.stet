@@ -2,7 +2,7 @@
 // on a large collection, and leaves the exact comparison to its caller.
 
 import random { Rng }
-import ./information { Forecast, mix_in }
+import ./information { Forecast, are_bounded, mix_in }
 import ./person { Person }
 import ./tallies { are_shares }
 import ./ways { Way }
@@ -162,6 +162,8 @@ fn Sample.information(self, panel: [Int]) -> F64 {
     } else {
       mixed.fill(0.0)
       for view in @views {
+        invariant are_bounded(mixed)
+
         view.fill_chances(edit chances, panel, row)
         mix_in(edit mixed, view.shares[row], chances)
       }

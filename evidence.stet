@@ -83,6 +83,7 @@ pub fn of_pick(
 fn surprise_of(chance: F64) -> Int {
   proved require least_chance <= chance <= most_chance
   claim 0 <= result <= 399 * units_per_bit and is_surprise_of(chance, result)
+  claim if chance >= 1e-20 { result <= 67 * units_per_bit }
 
   (-floats.log2_of_chance(chance) * F64(units_per_bit)).round().to_int() else never
 }
@@ -165,6 +166,7 @@ pub fn probabilities(surprises: [Int], items: [Int]) -> List<F64> {
 pub fn shares_of(surprises: [Int]) -> List<F64> {
   proved require every surprise in surprises { surprise >= 0 }
   claim result.size == surprises.size and every share in result { 0.0 < share <= 1.0 }
+  claim surprises.is_empty() or are_in_proportion(result, surprises, range_list(0, surprises.size))
 
   probabilities(surprises, List.filled_by(surprises.size, at => at))
 }
@@ -201,6 +203,7 @@ pub fn odds_of_guessing(evidence: [Evidence], items: [Int]) -> F64 {
 // relative to the heaviest, so it's as good for weights that are too small for a float.
 pub fn pooled(surprises: [Int]) -> Int {
   proved require not surprises.is_empty() and every surprise in surprises { surprise >= 0 }
+  claim is_pooled(result, surprises)
 
   if surprises.size == 1 { return surprises[0] }
 
@@ -211,11 +214,12 @@ pub fn pooled(surprises: [Int]) -> Int {
 // Returns the mean of some weights, as a share of the heaviest.
 fn mean_chance(surprises: [Int], least: Int) -> F64 {
   proved require surprises.has(least) and every surprise in surprises { 0 <= least <= surprise }
-  claim 0.0 < result <= 1.0
+  claim 1e-20 <= result <= 1.0 and identical(result, mean_weight(surprises, least))
 
   var total = 0.0, count = 0.0
   for at, surprise in surprises {
-    invariant 0.0 <= total <= count <= 1e20
+    invariant 0.0 <= total <= count <= 1e19
+    invariant identical((total, count), total_and_count(surprises[..at], least))
     invariant if surprises[..at].has(least) { total >= 1.0 }
 
     total += chance_of(surprise - least)
@@ -236,6 +240,11 @@ fn least_surprise(surprises: [Int], items: [Int]) -> Int {
 // The claims above are written in these terms.
 
 pub spec fn Evidence.is_valid(self) -> Bool { @surprise >= 0 and @surprise_if_guessing >= 0 }
+
+pub spec fn Evidence.is_sum_of(self, a: Evidence, b: Evidence) -> Bool {
+  @surprise == a.surprise + b.surprise
+    and @surprise_if_guessing == a.surprise_if_guessing + b.surprise_if_guessing
+}
 
 // Whether these are different items, and each has a surprise.
 pub spec fn covers(surprises: [Int], items: [Int]) -> Bool {
@@ -270,6 +279,45 @@ spec fn are_scaled(shares: [F64], surprises: [Int], items: [Int], least: Int, to
 }
 
 spec fn weight_of(surprise: Int) -> F64 { (-F64(surprise) / F64(units_per_bit)).exp2() }
+
+// Whether this is the surprise of the mean of some weights. That's no heavier than the heaviest,
+// and no lighter than the heaviest shared out over the longest list.
+pub spec fn is_pooled(mean: Int, surprises: [Int]) -> Bool {
+  mean == surprise_of_mean(surprises)
+    and (surprises.size != 1 or mean == surprises[0])
+    and mean >= 0
+    and (any surprise in surprises { surprise <= mean })
+    and every surprise in surprises { mean <= surprise + 67 * units_per_bit }
+}
+
+// The surprise of the mean of some weights, which are added up in order as shares of the heaviest.
+pub spec fn surprise_of_mean(surprises: [Int]) -> Int {
+  opaque
+
+  least = least_of(surprises)
+  if surprises.size == 1 { return least }
+  least + ((-mean_weight(surprises, least).log2() * F64(units_per_bit)).round().to_int() else 0)
+}
+
+spec fn least_of(surprises: [Int]) -> Int {
+  claim surprises.size == 0 or surprises.has(result)
+  claim every surprise in surprises { result <= surprise }
+
+  last = surprises.last() else return 0
+  if surprises.size == 1 { last } else { min(least_of(surprises[..surprises.size - 1]), last) }
+}
+
+spec fn mean_weight(surprises: [Int], least: Int) -> F64 {
+  (total, count) = total_and_count(surprises, least)
+  total / count
+}
+
+spec fn total_and_count(surprises: [Int], least: Int) -> (F64, F64) {
+  last = surprises.last() else return (0.0, 0.0)
+  (total, count) = total_and_count(surprises[..surprises.size - 1], least)
+  gap = last - least
+  (total + if 0 <= gap <= Int.max_value() { weight_of(gap) } else { 0.0 }, count + 1.0)
+}
 
 // Whether an item is at least 2^-900 times as likely as each of the others.
 pub spec fn is_in_reach(surprises: [Int], items: [Int], item: Int) -> Bool {

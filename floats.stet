@@ -14,15 +14,17 @@ pub fn scaled(value: F64, exponent: Int) -> F64 {
 pub fn log2_of_chance(chance: F64) -> F64 {
   proved require 1e-120 <= chance <= 1.0 + 1e-12
   claim identical(result, chance.log2()) and -399.0 <= result <= 1e-11
+  claim if chance >= 1e-20 { result >= -67.0 }
 
   bits = chance.log2()
-  if not -399.0 <= bits <= 1e-11 { panic("log2 is right") }
+  least = if chance >= 1e-20 { -67.0 } else { -399.0 }
+  if not least <= bits <= 1e-11 { panic("log2 is right") }
   bits
 }
 
 pub inline fn log2(value: F64) -> F64 {
   proved require 0.0 < value <= F64.max_value()
-  claim -1074.0 <= result <= 1024.0
+  claim identical(result, value.log2()) and -1074.0 <= result <= 1024.0
 
   bits = value.log2()
   if not -1074.0 <= bits <= 1024.0 { panic("log2 is right") }

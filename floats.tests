@@ -12,7 +12,10 @@ test "any number can be scaled to below 1" (value: Positive) {
 }
 
 test "log2 passes its checks" (chance: Chance, value: Positive) {
-  for each in [chance, 1e-120, 1.0, 1.0 + 1e-12] { expect log2_of_chance(each) == each.log2() }
+  for each in [chance, 1e-120, 1e-20, 1.0, 1.0 + 1e-12] {
+    expect log2_of_chance(each) == each.log2()
+  }
+
   for each in [value, 5e-324, 1.0, F64.max_value()] { expect log2(each) == each.log2() }
 }
 

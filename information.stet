@@ -15,7 +15,7 @@ pub type Forecast {
 }
   // These limits only show that nothing becomes infinite or NaN. Each is so large that adding one
   // more term to it rounds back down.
-  claim every pick in @picks { 0.0 <= pick <= 1e20 }
+  claim every pick in @picks { 0.0 <= pick <= 1e35 }
   claim -1e58 <= @noise <= 1e58
 
 pub fn Forecast.new(panel_size: Size) -> Forecast {
@@ -30,7 +30,7 @@ pub fn Forecast.panel_size(self) -> Size { @picks.size }
 pub fn Forecast.add(edit self, probability: F64, chances: [F64]) {
   require chances.size == @panel_size()
   proved require 0.0 <= probability <= 1.0
-  proved require every chance in chances { 0.0 <= chance <= most_chance }
+  proved require are_bounded(chances)
   claim @panel_size() == (old self).panel_size()
 
   for place, chance in chances { @picks[place] += probability * chance }
@@ -42,6 +42,9 @@ pub fn Forecast.add(edit self, probability: F64, chances: [F64]) {
 // mixed before a forecast sees them, so an answer that only tells them apart counts as noise.
 pub inline fn mix_in(edit mixed: [F64], share: F64, chances: [F64]) {
   require mixed.size == chances.size
+  proved require are_bounded(mixed) and 0.0 <= share <= 1.0
+  proved require every chance in chances { 0.0 <= chance <= most_chance }
+  claim are_bounded(mixed)
 
   for place, chance in chances { mixed[place] += share * chance }
 }
@@ -55,15 +58,22 @@ pub fn Forecast.information(self) -> Bits {
 }
 
 fn entropy(chances: [F64]) -> F64 {
-  proved require every chance in chances { 0.0 <= chance <= 1e20 }
-  claim -1e41 <= result <= 1e41
+  proved require every chance in chances { 0.0 <= chance <= 1e35 }
+  claim -1e56 <= result <= 1e56
+  claim if are_bounded(chances) { -1e41 <= result <= 1e41 }
 
   var bits = 0.0
   for chance in chances {
-    invariant -1e41 <= bits <= 1e41
+    invariant -1e56 <= bits <= 1e56
+    invariant if are_bounded(chances) { -1e41 <= bits <= 1e41 }
 
     if chance != 0.0 { bits -= chance * floats.log2(chance) }
   }
 
   bits
+}
+
+// A mix of chances is at most 1, but for rounding. The proofs only need a limit like Forecast's.
+pub spec fn are_bounded(chances: [F64]) -> Bool {
+  every chance in chances { 0.0 <= chance <= 1e17 }
 }

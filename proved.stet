@@ -1,6 +1,6 @@
 // Rules about several calls in a row. This file is only here for its proofs.
 
-import ./closest { Answer, Collection, Options, Search }
+import ./closest { Answer, Collection, Options, Search, Way }
 import ./evidence
 import ./floats
 
@@ -9,14 +9,47 @@ pub fn pick_then_probabilities(edit search: Search, panel: [Int], closest: Int) 
   claim if succeeds { result.size == search.collection.size }
   claim if succeeds {
     every item, probability in result {
-      if (old search).is_remaining(item) and (old search).trails_by_at_most(item, bits: 500) {
+      if (old search).is_remaining(item)
+          and (old search).trails_by_at_most(
+            item,
+            bits: if search.ways.size == 1 { 500 } else { 400 },
+          ) {
         probability >= 1e-300
       }
     }
   }
 
   search.pick(panel, closest)
+  prove every item in 0..search.collection.size {
+    if (old search).trails_by_at_most(item, bits: if search.ways.size == 1 { 500 } else { 400 }) {
+      search.trails_by_at_most(item, bits: if search.ways.size == 1 { 900 } else { 800 })
+    }
+  } by {
+    falls_behind_slowly(old search, search, item, if search.ways.size == 1 { 500 } else { 400 })
+  }
+
   search.probabilities()
+}
+
+proof fn falls_behind_slowly(before: Search, after: Search, item: Int, bits: Int) {
+  require after.ways.size == before.ways.size, after.collection.size == before.collection.size
+  require every other: Int { after.is_remaining(other) == before.is_remaining(other) }
+  require every way in 0..after.ways.size {
+    every other in 0..after.collection.size {
+      0
+        <= after.pair_surprise(way, other) - before.pair_surprise(way, other)
+        <= 400 * evidence.units_per_bit
+    }
+  }
+
+  require 0 <= item < after.collection.size
+  claim if before.trails_by_at_most(item, bits) { after.trails_by_at_most(item, bits + 400) }
+
+  prove every way in 0..after.ways.size {
+    if before.leads(before.pair_surprise(way, item) - bits * evidence.units_per_bit) {
+      after.leads(after.pair_surprise(way, item) - (bits + 400) * evidence.units_per_bit)
+    }
+  }
 }
 
 // Undoing a pick restores every part of the search.
@@ -71,6 +104,14 @@ pub fn start(rows: [List<F64>], are_distances: Bool, options: Options) -> Search
   }
 
   Search(collection, options)
+}
+
+// So is any list of ways. The one panic that's allowed is the check on std's log2.
+pub fn start_from_ways(ways: [Way], options: Options) -> Search {
+  claim never panics except [floats.log2]
+  claim terminates
+
+  Search.from_ways(ways, options)
 }
 
 pub type Call =

@@ -1,6 +1,6 @@
 // The weight of each pair of a way and an item, and what those weights come to.
 
-import ./evidence { Evidence, all_include, pooled, shares_of, too_many_picks }
+import ./evidence { Evidence, is_pooled, pooled, shares_of, too_many_picks }
 
 // What's known under one way of judging.
 pub data Tally {
@@ -18,21 +18,30 @@ pub fn Tally.new(start: Int, size: Size) -> Tally {
 
 pub fn Tally.add(edit self, news: [Evidence]) {
   require news.size == @evidence.size
+  claim @start == old @start and @evidence.size == news.size
+  claim every item, total in @evidence { total.is_sum_of((old @evidence)[item], news[item]) }
 
   for item in 0..@evidence.size { @evidence[item] = @evidence[item].plus(news[item]) }
 }
 
 pub fn Tally.take_back(edit self, news: [Evidence]) {
   require news.size == @evidence.size
-  proved require every each in news { each.is_valid() }
+  proved require every item, total in @evidence {
+    news[item].is_valid() and total.includes(news[item])
+  }
 
-  if not all_include(@evidence, news) { panic("only what was added is taken back") }
+  claim @start == old @start and @evidence.size == news.size
+  claim every item, total in @evidence {
+    total.is_valid() and (old @evidence)[item].is_sum_of(total, news[item])
+  }
+
   for item in 0..@evidence.size { @evidence[item] = @evidence[item].minus(news[item]) }
 }
 
 // Returns the weight of this way and one item, as a surprise.
 fn Tally.surprise(self, item: Int) -> Int {
   proved require 0 <= item < @evidence.size
+  claim result == @pair(item)
 
   @start.checked_add(@evidence[item].surprise) else too_many_picks()
 }
@@ -42,12 +51,23 @@ fn Tally.surprise(self, item: Int) -> Int {
 pub fn item_surprises(tallies: [Tally], size: Size) -> List<Int> {
   proved require are_for(tallies, size)
   claim result.size == size
+  claim every item, surprise in result { is_pooled(surprise, pairs_of_item(tallies, item)) }
 
   if tallies is [only] { return List.filled_by(size, item => only.surprise(item)) }
 
   var pairs = List.filled(tallies.size, 0), surprises = List.filled(size, 0)
   for item in 0..size {
-    for way, tally in tallies { pairs[way] = tally.surprise(item) }
+    invariant pairs.size == tallies.size and surprises.size == size
+    invariant every done in 0..item { is_pooled(surprises[done], pairs_of_item(tallies, done)) }
+
+    for way, tally in tallies {
+      invariant pairs.size == tallies.size
+        and every done in 0..way { pairs[done] == tallies[done].pair(item) }
+
+      pairs[way] = tally.surprise(item)
+    }
+
+    prove pairs == pairs_of_item(tallies, item)
     surprises[item] = pooled(pairs)
   }
 
@@ -59,6 +79,7 @@ pub fn way_surprises(tallies: [Tally], size: Size, items: [Int]) -> List<Int> {
   proved require are_for(tallies, size)
   proved require not items.is_empty() and every item in items { 0 <= item < size }
   claim result.size == tallies.size
+  claim every way, surprise in result { is_pooled(surprise, tallies[way].pairs_of(items)) }
 
   tallies.map(tally => pooled(items.map(item => tally.surprise(item))))
 }
@@ -82,6 +103,18 @@ pub fn way_shares(tallies: [Tally], size: Size) -> List<List<F64>> {
   shares
 }
 
+// The claims above are written in these terms.
+
+// The surprise of the pair of this way and an item.
+pub spec fn Tally.pair(self, item: Int) -> Int { @start + (@evidence.get(item)?.surprise else 0) }
+
+pub spec fn Tally.pairs_of(self, items: [Int]) -> [Int] { items.map(item => @pair(item)) }
+
+pub spec fn pairs_of_item(tallies: [Tally], item: Int) -> [Int] {
+  tallies.map(tally => tally.pair(item))
+}
+
+// Whether each way has a probability for each of this many items.
 pub spec fn are_shares(rows: [List<F64>], size: Int) -> Bool {
   every row in rows {
     row.size == size and every share in row { 0.0 <= share <= 1.0 }

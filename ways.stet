@@ -42,10 +42,20 @@ pub fn check_ways(ways: [Way]) fails BadWays {
 pub fn starting_surprises(ways: [Way]) -> List<Int> {
   proved require are_usable(ways)
   claim result.size == ways.size and every surprise in result { surprise >= 0 }
+  claim every at, surprise in result { surprise == start_of(ways, at) }
+
+  if ways.size == 1 { return [0] }
 
   logs = ways.map(way => floats.log2(way.starting_weight))
   heaviest = logs.max() else never
-  logs.map(log => ((heaviest - log) * F64(units_per_bit)).round().to_int() else never)
+  logs.map(log => units_between(heaviest, log))
+}
+
+fn units_between(high: F64, low: F64) -> Int {
+  proved require -1074.0 <= low <= high <= 1024.0
+  claim result >= 0 and result == rounded_units(high - low)
+
+  ((high - low) * F64(units_per_bit)).round().to_int() else never
 }
 
 // Whether there are some ways, all with as many items, and with weights that are finite and
@@ -57,3 +67,14 @@ pub spec fn are_usable(ways: [Way]) -> Bool {
       and way.starting_weight.is_finite()
   }
 }
+
+// How far a way starts behind the heaviest.
+pub spec fn start_of(ways: [Way], at: Int) -> Int {
+  opaque
+
+  if ways.size == 1 { return 0 }
+  logs = ways.map(way => way.starting_weight.log2())
+  rounded_units((logs.max() else 0.0) - (logs.get(at) else 0.0))
+}
+
+spec fn rounded_units(bits: F64) -> Int { (bits * F64(units_per_bit)).round().to_int() else 0 }
