@@ -465,8 +465,6 @@ fn Search.information(self, panel: [Int], probabilities: [F64], way_shares: [Lis
     } else {
       mixed.fill(0.0)
       for at, way in @ways {
-        invariant are_bounded(mixed)
-
         way.person.fill_chances(edit chances, way.collection, panel, wanted)
         mix_in(edit mixed, way_shares[at][wanted], chances)
       }
@@ -499,15 +497,7 @@ pub proof fn warns_as_each_way_alone(search: Search, alone: [Search]) {
   prove every at, other in alone {
     identical(other.tallies[0].evidence, search.tallies[at].evidence)
       and other.remaining() == search.remaining()
-  } by {
-    has_same_evidence(other, search, at)
   }
-}
-
-proof fn has_same_evidence(alone: Search, search: Search, way: Int) {
-  require alone.adds_up(), search.adds_up(), alone.follows_only(search, way)
-  claim identical(alone.tallies[0].evidence, search.tallies[way].evidence)
-  claim alone.remaining() == search.remaining()
 }
 
 // Items that tie under every way have the same weight.
@@ -517,12 +507,10 @@ pub proof fn ties_are_kept(search: Search, a: Int, b: Int) {
   }
 
   claim search.surprise(a) == search.surprise(b)
-
-  prove tallies.pairs_of_item(search.tallies, a) == tallies.pairs_of_item(search.tallies, b)
 }
 
 // So undo never takes back more than was added.
-internal proof fn evidence_includes_latest_answer(search: Search) {
+proof fn evidence_includes_latest_answer(search: Search) {
   require search.adds_up()
   claim if search.answers.last() is some(:picked(panel, closest)) {
     every at, way in search.ways {

@@ -162,8 +162,6 @@ fn Sample.information(self, panel: [Int]) -> F64 {
     } else {
       mixed.fill(0.0)
       for view in @views {
-        invariant are_bounded(mixed)
-
         view.fill_chances(edit chances, panel, row)
         mix_in(edit mixed, view.shares[row], chances)
       }

@@ -65,7 +65,6 @@ fn entropy(chances: [F64]) -> F64 {
   var bits = 0.0
   for chance in chances {
     invariant -1e56 <= bits <= 1e56
-    invariant if are_bounded(chances) { -1e41 <= bits <= 1e41 }
 
     if chance != 0.0 { bits -= chance * floats.log2(chance) }
   }

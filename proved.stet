@@ -44,12 +44,6 @@ proof fn falls_behind_slowly(before: Search, after: Search, item: Int, bits: Int
 
   require 0 <= item < after.collection.size
   claim if before.trails_by_at_most(item, bits) { after.trails_by_at_most(item, bits + 400) }
-
-  prove every way in 0..after.ways.size {
-    if before.leads(before.pair_surprise(way, item) - bits * evidence.units_per_bit) {
-      after.leads(after.pair_surprise(way, item) - (bits + 400) * evidence.units_per_bit)
-    }
-  }
 }
 
 // Undoing a pick restores every part of the search.
@@ -139,7 +133,6 @@ pub fn make_any_call(edit search: Search, call: Call) {
   ]
   claim terminates
 
-  proof closest.evidence_includes_latest_answer(search)
   match call {
     :pick(panel, picked) => search.pick(panel, picked)
     :reject(items) => search.reject(items)

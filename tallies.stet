@@ -57,17 +57,8 @@ pub fn item_surprises(tallies: [Tally], size: Size) -> List<Int> {
 
   var pairs = List.filled(tallies.size, 0), surprises = List.filled(size, 0)
   for item in 0..size {
-    invariant pairs.size == tallies.size and surprises.size == size
-    invariant every done in 0..item { is_pooled(surprises[done], pairs_of_item(tallies, done)) }
+    for way, tally in tallies { pairs[way] = tally.surprise(item) }
 
-    for way, tally in tallies {
-      invariant pairs.size == tallies.size
-        and every done in 0..way { pairs[done] == tallies[done].pair(item) }
-
-      pairs[way] = tally.surprise(item)
-    }
-
-    prove pairs == pairs_of_item(tallies, item)
     surprises[item] = pooled(pairs)
   }
 
