@@ -1,22 +1,29 @@
 // Times each call on a collection of random points, for a simulated person who never slips.
-// Its arguments are the number of items, the number of features and the panel's size.
+// Its arguments are the number of items, the number of features, the panel's size and, if there's
+// more than one, the number of ways. Each way has its own points, and the person follows the first.
 
-import closest { Collection, Options, PanelSize, Search }
+import closest { Collection, Options, PanelSize, Person, Search, Way }
 import random
 
 const most_panels = 40
 
 fn main() -> u8 {
-  [some(size), some(width), some(shown)] = Env.args().map(arg => arg.to_int()) else {
-    Log.line("usage: bench ITEMS FEATURES PANEL_SIZE")
+  var numbers = Env.args().map(arg => arg.to_int())
+  if numbers.size == 3 { numbers.push(1) }
+  [some(size), some(width), some(shown), some(way_count)] = numbers else {
+    Log.line("usage: bench ITEMS FEATURES PANEL_SIZE [WAYS]")
     return 2
   }
 
   var rng = random.new(1)
-  rows = List.filled_by(size, _ => List.filled_by(width, _ => rng.float()))
-  collection = Collection.from_features(rows)
+  ways = List.filled_by(way_count, _ => {
+    rows = List.filled_by(size, _ => List.filled_by(width, _ => rng.float()))
+    Way { collection: Collection.from_features(rows), person: Person {} }
+  })
+
   wanted = rng.below(size)
-  var search = Search(collection, Options { panel_size: PanelSize(shown) })
+  var search = Search.from_ways(ways, Options { panel_size: PanelSize(shown) })
+  collection = search.collection
 
   for round in 1..=most_panels {
     start = Clock.monotonic()
