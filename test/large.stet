@@ -1,27 +1,37 @@
-// Checks that someone who never slips finds their item among 100,000, well within a session.
+// Checks that someone who never slips finds their item among 100,000, well within a session, both
+// when the search knows how they judge and when it has to learn that.
 
-import closest { Collection, Search }
-import random
+import closest { Collection, Person, Search, Way }
+import random { Rng }
 
 const size = 100_000
 const most_panels = 20
 
-fn main() -> u8 {
-  var rng = random.new(7)
-  rows = List.filled_by(size, _ => List.filled_by(4, _ => rng.float()))
-  collection = Collection.from_features(rows)
-  wanted = rng.below(size)
+fn random_points(edit rng: Rng) -> Collection {
+  Collection.from_features(List.filled_by(size, _ => List.filled_by(4, _ => rng.float())))
+}
 
-  var search = Search(collection)
+fn is_found(take search: Search, theirs: Collection, wanted: Int) -> Bool {
   for _ in 0..most_panels {
     shown = search.next_panel()?.items else panic("nothing was rejected")
-    if shown.has(wanted) { return 0 }
+    if shown.has(wanted) { return true }
     if search.warning() is some(warning) { panic("a false alarm: {warning}") }
 
-    nearest = shown.min_by(item => collection.distance(wanted, item)) else panic("it has 4 items")
+    nearest = shown.min_by(item => theirs.distance(wanted, item)) else panic("it has 4 items")
     search.pick(shown, nearest)
   }
 
-  Log.line("the item wasn't shown in {most_panels} panels")
-  1
+  Log.line("with {search.ways.size} ways, the item wasn't shown in {most_panels} panels")
+  false
+}
+
+fn main() -> u8 {
+  var rng = random.new(7)
+  theirs = random_points(edit rng)
+  wanted = rng.below(size)
+  if not is_found(Search(theirs), theirs, wanted) { return 1 }
+
+  collections = [random_points(edit rng), random_points(edit rng), theirs]
+  ways = collections.map(collection => Way { collection, person: Person {} })
+  if is_found(Search.from_ways(ways), theirs, wanted) { 0 } else { 1 }
 }

@@ -1,6 +1,6 @@
 // Runs whole searches for simulated people, who look for a point in a cube.
 
-import closest { Collection, Options, Search }
+import closest { Collection, Options, Person, Search, Way }
 import random { Rng }
 
 const size = 100
@@ -67,6 +67,42 @@ test "someone who wants the one unusual item, and never slips, finds it with no 
   }
 
   panic("the item wasn't shown in 20 panels")
+}
+
+// Makes a way that minds one axis five times as much as the others.
+fn minding(axis: Int, points: [List<F64>]) -> Way {
+  rows =
+    points.map(point => List.filled_by(3, at => point[at] * if at == axis { 5.0 } else { 1.0 }))
+  Way { collection: Collection.from_features(rows), person: Person {} }
+}
+
+fn pick_nearest(edit search: Search, shown: [Int], theirs: Way, wanted: Int) {
+  nearest = shown.min_by(item => theirs.collection.distance(wanted, item)) else panic("it has 4")
+  search.pick(shown, nearest)
+  expect search.warning() is none
+}
+
+test "a search learns which axis someone minds most, as well as their item" {
+  var rng = random.new(each(0..5))
+  points = List.filled_by(size, _ => point(edit rng))
+  ways = List.filled_by(3, axis => minding(axis, points))
+  (theirs, wanted) = (each(0..3), rng.below(size))
+
+  var search = Search.from_ways(ways, Options { drafts: 2 })
+  for _ in 0..10 {
+    shown = search.next_panel()?.items else panic("nothing was rejected")
+    pick_nearest(edit search, shown, ways[theirs], wanted)
+  }
+
+  expect search.probabilities()[wanted] > 0.9
+
+  // The offered panels now hold the item, which is nearest under every way. Others tell them apart.
+  others = search.remaining().filter(item => item != wanted)
+  for _ in 0..20 {
+    pick_nearest(edit search, rng.sample(others, 4), ways[theirs], wanted)
+  }
+
+  expect search.way_probabilities().find_max_by(probability => probability) == theirs
 }
 
 // Returns the chance of a warning within this many more picks, by trying every pick. Each item has
