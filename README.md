@@ -42,6 +42,51 @@ fn main() {
 
 To play with it, think of a color and run the demo: `stet build demo/main.stet -o tmp/demo && tmp/demo`.
 
+## Several ways of judging
+If you don't know what this person minds, or how careful they are, list the ways that they might judge. Each has its own collection of the same items in the same order, its own `person`, and a `starting_weight`, which is 1 by default. A person keeps to one way, and the search learns which as it goes.
+
+```stet
+import local/closest { Collection, Person, Search, Way }
+
+fn main() {
+  // Some people compare fabrics by color, and others by weave, though less surely.
+  names = ["voile", "satin", "poplin", "taffeta", "denim", "velvet", "tweed", "brocade"]
+  colors = Collection.from_features([[1.0], [8.0], [2.0], [9.0], [3.0], [7.0], [5.0], [6.0]])
+  weaves = Collection.from_features([[1.0], [5.0], [2.0], [3.0], [7.0], [6.0], [9.0], [8.0]])
+  way_names = ["color", "weave"]
+  var search = Search.from_ways([
+    Way { collection: colors, person: Person {} },
+    Way { collection: weaves, person: Person { slip_rate: 0.2, sharpness: 4 } },
+  ])
+
+  for _ in 0..30 {
+    panel = search.next_panel() else break
+    Console.print("Which is closest: {panel.items.map(item => names[item]).join(", ")}?")
+
+    // A real program would ask. This person is thinking of taffeta, and goes by weave.
+    picked = panel.items.min_by(item => weaves.distance(3, item)) else panic("an empty panel")
+    search.pick(panel.items, closest: picked)
+
+    if search.warning() is some(warning) {
+      Console.print("Giving up: {warning}.")
+      return
+    }
+
+    if search.favorites(1).first() is some(best) and best.probability > 0.9 { break }
+  }
+
+  for favorite in search.favorites(2) {
+    Console.print("It's {names[favorite.item]}: {favorite.probability.to_fixed(2)}")
+  }
+
+  for way, probability in search.way_probabilities() {
+    Console.print("They go by {way_names[way]}: {probability.to_fixed(2)}")
+  }
+}
+```
+
+Each pair of a way and an item has a weight: the way's starting weight, times the chance of the picks under that way if that item is wanted. An item's probability is its pairs' share of the weight of all pairs whose item remains, and so is a way's. Only the ratios of the starting weights matter. Panels are chosen to find the item, and learning only the way counts for nothing, so a search may well find the item and leave the way in doubt.
+
 ## Calls
 | Call | What it does |
 |-|-|
@@ -49,14 +94,17 @@ To play with it, think of a color and run the demo: `stet build demo/main.stet -
 | `Collection.from_distances(rows)` | Takes a square table of your own distances, with exactly 0 on its diagonal and nothing negative. Rounding can break both rules, as it does in cosine distances, so tidy those first. |
 | `collection.distance(wanted, shown)` | Returns how far apart two items are. For features, rely only on the ratios of these, since the unit may not be yours. |
 | `Search(collection, options)` | Starts with every item equally likely. Many searches can share a collection. |
+| `Search.from_ways(ways, options)` | Starts with several ways of judging, and uses each one's `person` in place of the options'. It fails with `:empty`, or with `:wrong_size(way)` or `:bad_weight(way)` for the first way whose collection differs in size from way 0's, or whose starting weight isn't finite and above 0. |
 | `next_panel()` | Returns the items to show and their expected information in bits, or none if all are rejected. |
 | `pick(panel, closest)` | Records which item is closest. The panel may be one of your own. |
 | `reject(items)` | Rules items out. If people would know their item on sight, reject each panel that lacks it, so that those items aren't shown again. |
 | `undo()` | Takes back the latest pick or rejection, and returns it. |
 | `favorites(count)`, `probabilities()`, `remaining()` | Return the likeliest items, every item's probability, and the items that aren't rejected. |
+| `way_probabilities()` | Returns each way's probability, in the list's order. They're all 0 if every item is rejected. |
 | `warning()` | Returns `:nothing_fits`, `:all_rejected` or none. |
 | `considered_panels()`, `expected_information(panel)` | Return the panels that `next_panel` chooses among, and the worth of any panel. |
-| `answers` | Lists the answers so far. Giving them to a new search with the same options resumes it. |
+| `answers` | Lists the answers so far. Giving them to a new search with the same ways and options resumes it. |
+| `ways`, `collection`, `options` | Hold what the search started with. A plain search has one way, and `collection` is the first way's. |
 
 ## The model, and its options
 Someone who wants an item picks each of a panel's items in proportion to 1 / distance^`sharpness`, except that with a chance of `slip_rate` they pick at random. Only ratios of distances matter, so their unit doesn't. Panels are drafted on a sample of the likely items, and the drafts are then compared over the whole collection.
@@ -66,27 +114,61 @@ Someone who wants an item picks each of a panel's items in proportion to 1 / dis
 | `panel_size` | 4 | At least 2. |
 | `person: Person { slip_rate }` | 0.1 | From 1e-100 to below 1. |
 | `person: Person { sharpness }` | 6 | Lower it if your distances match people's judgment only roughly. If all distances are much alike, as with hundreds of independent features, an answer tells little, so reduce the features first. |
-| `false_alarm_rate` | 0.05 | At most this share of searches are ever warned, whichever item is wanted, if the picks follow the model and that item isn't rejected. |
+| `false_alarm_rate` | 0.05 | At most this share of searches are ever warned, whichever item is wanted, if the picks follow the model and that item isn't rejected. With several ways, they may follow any one, however low its starting weight. |
 | `drafts` | 6 | How many panels are drafted each time. |
 | `seed` | 0 | The same seed and answers give the same panels. |
+
+The warning compares each remaining item with a guesser, who picks at random half the time and otherwise follows the model. **The guesser wants either that same item or, just as likely, one drawn evenly from the whole collection,** rejected items included. The answers fit nothing when, for every remaining item, the picks are at least 1 / `false_alarm_rate` times likelier from the guesser than from someone who wants that item. With several ways, each has its own guesser, and the warning comes exactly when a search with each way alone would give it.
 
 A true warning takes a while. With 3 features, and each panel rejected, a missing item brought one after about 9 answers among 100 items, 17 among 1,000 and 25 among 10,000. With 64 features, even 60 random picks brought none. **If nothing is rejected, the search often settles on the item that's nearest to the missing one, with a high probability and no warning.** So ask the person whether the favorite is right, and reject it if it isn't.
 
 With the defaults, a panel took about 30 ms for 1,000 items of 4 features, 100 ms for 100,000 of 16, and 750 ms for a million of 8. The time grows faster than the square of `panel_size`: for 10,000 items, a panel of 24 took about 1 s, one of 64 took 6 s, and one of 100 took 16 s. Fewer `drafts` cut that in proportion. bench/main.stet times other sizes.
 
-## What's proved
-Each item has a weight, which is the chance of the picks so far if it's the one that's wanted. It's kept as a logarithm, to about 2 parts in 10^8 for each pick.
+## What several ways gain and cost
+Each figure is from 100 simulated searches among 500 random items with six features, with equal starting weights and at most 100 panels. bench/ways.stet repeats them. The default way minds every feature alike and has the default `person`.
 
-- **No pick eliminates an item.** A pick multiplies each weight by a chance of at least `slip_rate` divided by the size of its panel. That it's the very chance that the model gives is only tested.
-- **The probabilities are in proportion to the weights.** A rejected item's is exactly 0, and any other is above 0, at most 1, and never NaN. One that's too small for a float is reported as about 2e-308, but only if another item is over 2^900 times as likely. That they add up to one is only tested.
+**Ways that mind different features** make a favorite worth trusting, for about two more panels if the default was right all along. This shows how often the first favorite above 90% was right, with nothing rejected. Each of the three added ways scales one pair of features by 5.
+
+| The person | Default way alone | With three more ways |
+|-|-|-|
+| Minds every feature alike | 94 of 100, after 10.5 panels | 93 of 100, after 12.3 |
+| Minds two features most | 43 of 100, after 13.2 panels | 92 of 100, after 10.5 |
+
+**A careless way,** with a slip rate of 0.5 and a sharpness of 2, keeps false alarms within their rate for someone that careless. When they rejected each panel that lacked their item, 58 of 100 were told that nothing fits under the default way alone, and none with both ways. With nothing rejected, their first favorite above 90% was right in 15 of 100 searches under the default way, and with both in 56 of the 72 that got that far, after 55 panels. A careful person took 12.2 panels in place of 10.5.
+
+**But a careless way delays a true warning a great deal,** since it explains almost any picks nearly as well as a guesser does. A low starting weight doesn't shorten that. Here a careful person's item is missing, and they reject each panel.
+
+| The ways | Warned within 100 panels | Mean panels, for those warned |
+|-|-|-|
+| The default alone | 100 of 100 | 20 |
+| With the three that mind two features most | 100 of 100 | 23 |
+| With one of slip rate 0.25 and sharpness 4 | 100 of 100 | 37 |
+| With the careless one | 63 of 100 | 94 |
+
+**Time and memory** grow at most about in proportion to the number of ways. A search keeps 16 bytes for each pair of a way and an item, besides the collections, which ways can share. These are from bench/main.stet, where each way has its own collection.
+
+| Ways | 1 | 2 | 4 | 8 |
+|-|-|-|-|-|
+| A panel, for 1,000 items of 4 features | 22 ms | 32 ms | 49 ms | 84 ms |
+| A panel, for a million items of 8 | 0.6 s | 0.9 s | 1.7 s | 3.6 s |
+| A pick, for that million | 74 ms | 150 ms | 350 ms | 710 ms |
+| The program's peak memory, for that million | 180 MB | 240 MB | 410 MB | 750 MB |
+
+## What's proved
+These hold for any number of ways. The weight of a way and an item is kept as a logarithm, to about 2 parts in 10^8 for each pick. An item's weight is the mean of its pairs', and a way's is the mean of its pairs' whose item remains. Those means are rounded in the same way, so items whose weights are that close may tie.
+
+- **No pick eliminates an item or a way.** A pick multiplies each pair's weight by a chance of at least that way's `slip_rate` divided by the size of its panel. That it's the very chance that the model gives is only tested.
+- **The items' probabilities are in proportion to their weights.** A rejected item's is exactly 0, and any other is above 0, at most 1, and never NaN. One that's too small for a float is reported as about 2e-308, but only if another item is over 2^900 times as likely, or with several ways, if each of its pairs is outweighed over 2^800 times by another pair. That they add up to one is only tested.
+- **The ways' probabilities are in proportion to their weights,** with the same floor. They're all 0 if every item is rejected, and otherwise each is above 0 and at most 1. That they add up to one, and start in the ratios of the starting weights, is only tested.
 - **A rejected item is on no panel and among no favorites,** whatever is picked, rejected or undone later, unless that rejection itself is undone.
-- **Undoing a pick or a rejection restores the whole search exactly.** Two searches with the same collection, options and answers are the same, whatever was undone along the way.
+- **Undoing a pick or a rejection restores the whole search exactly.** Two searches with the same ways, options and answers are the same, whatever was undone along the way.
 - **A panel has no repeats,** and is as full as the remaining items allow.
 - **The offered panel is one of those considered,** and none of them has a higher figure for expected information. The figure is never negative or NaN. That it's right, and that the panels considered are good ones, is only tested.
-- **The favorites are the remaining items with the most weight,** best first, each once and with its own probability. Ties go to the earlier item.
-- **The warning is `:all_rejected` exactly when no item remains.** Otherwise it's `:nothing_fits` exactly when the odds of guessing reach 1 / `false_alarm_rate`. Those odds are never NaN. They give no warning before the first pick, or while a remaining item explains the picks at least as well as anyone who guesses half the time. That they're right, that they ever give a warning, and the rate of false alarms are only tested.
+- **The favorites are the remaining items with the most weight,** best first, each once and with its own probability. Items that tie under every way have the same weight, and ties go to the earlier item.
+- **The warning is `:all_rejected` exactly when no item remains.** Otherwise it's `:nothing_fits` exactly when the odds of guessing reach 1 / `false_alarm_rate` under every way, which is exactly when a search with each way alone would warn, whatever the starting weights. Those odds are never NaN. They give no warning before the first pick, or while, under any way, a remaining item explains the picks at least as well as anyone who guesses half the time. That they're right, that they ever give a warning, and the rate of false alarms are only tested.
 - **An answer is refused exactly when** it names an unknown item, has a panel with a repeat, or picks an item that isn't on its panel. A refused answer changes nothing, and any other is added to `answers`.
 - **A collection is refused exactly when** it has no numbers, a row of the wrong length or a number that isn't finite, or is a table with a negative distance or anything but 0 on its diagonal. A table's distances are read back as they were given, and no distance is negative or NaN.
+- **A list of ways is refused exactly when** it's empty, its collections differ in size, or a starting weight isn't finite and above 0. Which way the error names is only tested.
 - **Making a collection or a search always comes to an end, and so does every call on a search.** None of them can panic, except as the next section says.
 
 The proofs are about calls that get past those checks, and don't run out of memory. They take std's sorts and random numbers as given. They also take `log2` and `exp2` as they are, so a weight and its logarithm agree only as far as those two are right.
@@ -100,10 +182,11 @@ Each of these panics if it fails.
 Undo also checks that it takes back only what was added, but that's proved to pass.
 
 ## What's only tested
-- The probabilities, the expected information and the warning agree with a plain model of Bayes' rule, and the favorites' probabilities never rise down the list.
-- The drafts follow the caller's `person`, `seed` and `drafts`, and read a table that isn't symmetric the right way round.
-- On a few collections of 16, the offered panel is within 2% of the best of all panels. In two searches of 1,200 items, where drafts are judged on a sample, it's within 10% of a panel found by trying every item in every place, and within 2% on average. With more features it can fall further short: trials with 12 and 64 found gaps of about 6% on average, and up to 13%.
-- False alarms stay within their rate, over every way that the first 6 to 12 picks can go: on a collection of 2, for each item in collections of 6 and 9, and for an item that's unlike 100 others. On all but the first, that includes people who reject the panel, the favorite, or the item that's farthest from theirs.
-- Simulated people who reject each panel that lacks their item find it, or are warned when it's missing.
+- The items' and ways' probabilities, the expected information and the warning agree with a plain model of Bayes' rule, for one to three ways, and the favorites' probabilities never rise down the list.
+- A list of one way gives exactly a plain search's probabilities, panels and warnings.
+- The drafts follow every way at its present probability, and the caller's `person`, `seed` and `drafts`, and read a table that isn't symmetric the right way round.
+- With one way, on a few collections of 16, the offered panel is within 2% of the best of all panels. In two searches of 1,200 items, where drafts are judged on a sample, it's within 10% of a panel found by trying every item in every place, and within 2% on average. With more features it can fall further short: trials with 12 and 64 found gaps of about 6% on average, and up to 13%.
+- False alarms stay within their rate, over every way that the first 6 to 12 picks can go: on a collection of 2, for each item in collections of 6 and 9, for an item that's unlike 100 others, and for someone who follows a way whose starting weight is as low as 1e-200. On all but the first, that includes people who reject the panel, the favorite, or the item that's farthest from theirs.
+- Simulated people who reject each panel that lacks their item find it, or are warned when it's missing. With three ways, the search finds their item, and can learn their way.
 - Straight-line distances are worked out correctly, and each refusal gives the right reason.
-- A program that imports the package passes `stet prove`, and the example above finds its item, or ends if there's a tie.
+- A program that imports the package passes `stet prove`, and the examples above find their items. The first ends if there's a tie.

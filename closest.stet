@@ -128,12 +128,13 @@ pub fn Search.from_ways(ways: [Way], options: Options = Options {}) -> Search fa
 
   check_ways(ways)
   collection = ways[0].collection
+  starts = starting_surprises(ways)
   Search {
     collection,
     options,
     ways,
     answers: [],
-    tallies: starting_surprises(ways).map(start => Tally(start, collection.size)),
+    tallies: List.filled_by(ways.size, way => Tally(starts[way], collection.size)),
   }
 }
 

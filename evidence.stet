@@ -299,7 +299,7 @@ pub spec fn surprise_of_mean(surprises: [Int]) -> Int {
   least + ((-mean_weight(surprises, least).log2() * F64(units_per_bit)).round().to_int() else 0)
 }
 
-spec fn least_of(surprises: [Int]) -> Int {
+pub spec fn least_of(surprises: [Int]) -> Int {
   claim surprises.size == 0 or surprises.has(result)
   claim every surprise in surprises { result <= surprise }
 

@@ -1,7 +1,7 @@
 // The ways in which someone may judge closeness. A way is known by its position in a list, from 0.
 
 import ./collection { Collection }
-import ./evidence { units_per_bit }
+import ./evidence { least_of, units_per_bit }
 import ./floats
 import ./person { Person }
 
@@ -37,8 +37,7 @@ pub fn check_ways(ways: [Way]) fails BadWays {
   }
 }
 
-// Returns how far each way starts behind the heaviest, in the units of a pick's surprise. It
-// subtracts logarithms, since the ratio of two weights may not fit in a float.
+// Returns how far each way starts behind the heaviest, in the units of a pick's surprise.
 pub fn starting_surprises(ways: [Way]) -> List<Int> {
   proved require are_usable(ways)
   claim result.size == ways.size and every surprise in result { surprise >= 0 }
@@ -46,16 +45,30 @@ pub fn starting_surprises(ways: [Way]) -> List<Int> {
 
   if ways.size == 1 { return [0] }
 
-  logs = ways.map(way => floats.log2(way.starting_weight))
-  heaviest = logs.max() else never
-  logs.map(log => units_between(heaviest, log))
+  // As a `map`, this couldn't be proved in a program that imports the package.
+  var gaps = List<Gap>()
+  for at, way in ways {
+    invariant gaps.size == at and every done, gap in gaps {
+      gap == gap_between(ways[0].starting_weight, ways[done].starting_weight)
+    }
+
+    gaps.push(units_behind(ways[0].starting_weight, way.starting_weight))
+  }
+
+  least = gaps.min() else never
+  gaps.map(gap => gap - least)
 }
 
-fn units_between(high: F64, low: F64) -> Int {
-  proved require -1074.0 <= low <= high <= 1024.0
-  claim result >= 0 and result == rounded_units(high - low)
+// The largest float is 2,098 bits ahead of the smallest.
+type Gap = Int where -2100 * units_per_bit <= it <= 2100 * units_per_bit
 
-  ((high - low) * F64(units_per_bit)).round().to_int() else never
+// Returns how far one weight is behind another, which is negative if it's ahead. It subtracts
+// logarithms, since the ratio of two weights may not fit in a float.
+fn units_behind(other: F64, weight: F64) -> Gap {
+  proved require 0.0 < other <= F64.max_value() and 0.0 < weight <= F64.max_value()
+  claim result == gap_between(other, weight)
+
+  ((floats.log2(other) - floats.log2(weight)) * F64(units_per_bit)).round().to_int() else never
 }
 
 // Whether there are some ways, all with as many items, and with weights that are finite and
@@ -73,8 +86,10 @@ pub spec fn start_of(ways: [Way], at: Int) -> Int {
   opaque
 
   if ways.size == 1 { return 0 }
-  logs = ways.map(way => way.starting_weight.log2())
-  rounded_units((logs.max() else 0.0) - (logs.get(at) else 0.0))
+  gaps = ways.map(way => gap_between(ways[0].starting_weight, way.starting_weight))
+  if 0 <= at < gaps.size { gaps[at] - least_of(gaps) } else { 0 }
 }
 
-spec fn rounded_units(bits: F64) -> Int { (bits * F64(units_per_bit)).round().to_int() else 0 }
+spec fn gap_between(other: F64, weight: F64) -> Int {
+  ((other.log2() - weight.log2()) * F64(units_per_bit)).round().to_int() else 0
+}

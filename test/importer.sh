@@ -1,5 +1,5 @@
 #!/bin/sh
-# Adds the package to a new program, and proves two uses of it there. An importer proves some of the
+# Adds the package to a new program, and proves three uses of it there. An importer proves some of the
 # package's claims again, and that can fail even when they pass in this folder.
 set -eu
 
@@ -12,8 +12,13 @@ stet new . tool empty
 stet add "$package" local/closest
 rm -f src/main.tests
 
-# The first is the example in README.md.
-sed -n '/^```stet$/,/^```$/p' "$package/README.md" | grep -v '^```' > src/main.stet
+# Prints one of the examples in README.md, counting from 1.
+example() {
+  awk -v wanted="$1" '/^```/ { inside = /stet/ && ++seen == wanted; next } inside' "$package/README.md"
+}
+
+# The first is README's example with one way.
+example 1 > src/main.stet
 stet prove
 stet run src/main.stet > output.txt
 grep -x "It's probably tweed." output.txt
@@ -30,7 +35,14 @@ ends_with 's/\[8.0, 1.0\]/[9.0, 0.0]/' "denim, tweed"
 ends_with 's/\[[0-9].0, [0-9].0\]/[9.0, 0.0]/g' "voile, satin, poplin"
 ends_with 's/\[[3-8].0, [0-9].0\]/[9.0, 0.0]/g' "satin, poplin, taffeta"
 
-# The second never picks, so it leaves out code that the package's claims mention.
+# The second is its example with two ways.
+example 2 > src/main.stet
+stet prove
+stet run src/main.stet > output.txt
+grep -x "It's taffeta: 0.99" output.txt
+grep -x "They go by weave: 0.96" output.txt
+
+# The third never picks, so it leaves out code that the package's claims mention.
 cat > src/main.stet <<'END'
 import local/closest { Collection, Search }
 
