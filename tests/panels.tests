@@ -85,3 +85,21 @@ test "each further draft adds at most one panel, and keeps the earlier ones" {
 test "a panel lists its items in the collection's order" {
   expect considered(seed: each(0..3), drafts: 3).all(panel => panel.is_sorted())
 }
+
+// A caller may have saved a seed and some answers, so a change here needs a reason.
+test "the default options give the panels that they always have" {
+  var rng = random.new(1)
+  points = Collection.from_features(List.filled_by(500, _ => List.filled_by(3, _ => rng.float())))
+  recorded: List<List<List<Int>>> = [
+    [[24, 28, 110, 234], [28, 247, 252, 325]],
+    [[147, 225, 434, 450], [225, 434, 450, 480]],
+    [[11, 292, 337, 406], [263, 296, 394, 440]],
+  ]
+
+  var search = Search(points)
+  for panels in recorded {
+    expect search.considered_panels()[..2].map(panel => panel.items) == panels
+    shown = search.next_panel()?.items else panic("nothing was rejected")
+    search.pick(shown, shown[0])
+  }
+}
