@@ -43,6 +43,10 @@ pub data Options {
 
   // The same seed and the same answers lead to the same panels.
   seed: Int = 0,
+
+  // Whether the latest pick takes one of the places on each panel, so that the person has it to
+  // compare the others with. An item that's been rejected isn't kept.
+  keeps_latest_pick: Bool = false,
 }
 
 pub type Answer = picked(panel: List<Int>, closest: Int) | rejected(List<Int>)
@@ -429,6 +433,7 @@ pub fn Search.considered_panels(self) -> List<Panel> {
     remaining,
     probabilities,
     way_shares,
+    @kept_item(remaining),
     @options.panel_size,
     @options.drafts,
     edit rng,
@@ -438,6 +443,20 @@ pub fn Search.considered_panels(self) -> List<Panel> {
     items,
     information: @information(items, probabilities, way_shares),
   })
+}
+
+// Returns the item that every panel has to have, if there is one. A rejected item never returns, so
+// it isn't kept, and an earlier pick doesn't take its place.
+fn Search.kept_item(self, remaining: [Int]) -> Int? {
+  if not @options.keeps_latest_pick { return none }
+
+  for answer in reverse @answers {
+    if answer is :picked(_, closest) {
+      return if remaining.has(closest) { closest } else { none }
+    }
+  }
+
+  none
 }
 
 // Returns how much the answer to a panel of your own would be expected to tell the search about

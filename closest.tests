@@ -12,6 +12,7 @@ fn favorite_items(search: Search, count: Size) -> List<Int> {
 test "the default options are the ones in README.md" {
   person = Person { slip_rate: 0.1, sharpness: 6 }
   expect Options {} == Options { panel_size: 4, person, false_alarm_rate: 0.05, drafts: 6, seed: 0 }
+  expect not Options {}.keeps_latest_pick
 }
 
 test "every item starts out equally likely" {

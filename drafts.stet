@@ -11,17 +11,18 @@ import ./ways { Way }
 const spare_candidates = 48
 const spare_sample = 320
 
-// Stands in for all of the remaining items. Its first few items are the candidates for a panel.
+// Stands in for all of the remaining items.
 type Sample {
-  items: List<Int>,
   probabilities: List<F64>,
-  candidate_count: Size,
+
+  // The items that are tried for a panel. They needn't be among those that it's judged on.
+  candidates: List<Int>,
 
   // There's one of these for each way.
   views: List<View>,
 }
-  claim @candidate_count <= @items.size and are_probabilities(@probabilities)
-  claim every view in @views { view.fits(@probabilities.size, @candidate_count) }
+  claim are_probabilities(@probabilities)
+  claim every view in @views { view.fits(@probabilities.size, @candidates.size) }
 
 // How a sample looks to someone who judges in one way.
 type View {
@@ -34,17 +35,20 @@ type View {
   distances: List<List<F64>>,
 }
 
-// Returns up to `count` different panels of the remaining items, each in the collection's order.
+// Returns up to `count` different panels of the remaining items, each in the collection's order. If
+// an item is kept, they all have it.
 pub fn propose(
   ways: [Way],
   remaining: [Int],
   probabilities: [F64],
   way_shares: [List<F64>],
+  kept: Int?,
   panel_size: Size,
   count: Size,
   edit rng: Rng,
 ) -> List<List<Int>> {
   proved require can_draw(remaining, probabilities)
+  proved require if kept is some(item) { remaining.has(item) and panel_size > 0 }
   proved require every way in ways { way.collection.size == probabilities.size }
   proved require way_shares.size == ways.size and are_shares(way_shares, probabilities.size)
   claim result.size <= max(count, 1)
@@ -56,9 +60,12 @@ pub fn propose(
   if remaining.size <= panel_size { return [copy remaining] }
 
   (items, shares) = draw(remaining, probabilities, panel_size + spare_sample, edit rng)
-  candidates = items.first_items(panel_size + spare_candidates)
+  candidates = candidates_from(items.first_items(panel_size + spare_candidates), kept)
   views = List.filled_by(ways.size, at => View(ways[at], way_shares[at], items, candidates))
-  sample = Sample { items, probabilities: shares, candidate_count: candidates.size, views }
+  sample = Sample { probabilities: shares, candidates, views }
+
+  // A kept item is the first candidate, and never leaves the first place.
+  first_free = if kept is none { 0 } else { 1 }
 
   // The first draft starts from the items that were drawn first, and the others start at random.
   var lineup = List.filled_by(candidates.size, candidate => candidate), panels = List<List<Int>>()
@@ -67,12 +74,18 @@ pub fn propose(
     invariant sample.are_candidates(lineup)
     invariant lineup.size == candidates.size and lineup.all_distinct(candidate => candidate)
 
-    sample.improve(edit lineup, panel_size)
+    sample.improve(edit lineup, first_free, panel_size)
     panels.push_unique(sample.items_of(lineup[..panel_size]))
-    rng.shuffle(edit lineup)
+    rng.shuffle(edit lineup[first_free..])
   }
 
   panels
+}
+
+// Returns the items to try for a panel, starting with the kept one, whether or not it was drawn.
+fn candidates_from(drawn: [Int], kept: Int?) -> List<Int> {
+  item = kept else return copy drawn
+  [item] + drawn.filter(other => other != item)
 }
 
 fn View.new(way: Way, shares: [F64], items: [Int], candidates: [Int]) -> View {
@@ -126,13 +139,13 @@ fn draw(
 }
 
 // The lineup holds every candidate, and its first few are the panel. This tries each of the others
-// in each place on the panel, and keeps the swaps that help.
-fn Sample.improve(self, edit lineup: [Int], panel_size: Size) {
+// in each free place on the panel, and keeps the swaps that help.
+fn Sample.improve(self, edit lineup: [Int], first_free: Size, panel_size: Size) {
   proved require panel_size <= lineup.size and @are_candidates(lineup)
   claim is_permutation(lineup, old lineup)
 
   var best = @information(lineup[..panel_size])
-  for place in 0..panel_size {
+  for place in first_free..panel_size {
     for spare in panel_size..lineup.size {
       lineup.swap(place, spare)
       bits = @information(lineup[..panel_size])
@@ -143,11 +156,12 @@ fn Sample.improve(self, edit lineup: [Int], panel_size: Size) {
 
 // Returns the items that these candidates stand for, in the collection's order.
 fn Sample.items_of(self, panel: [Int]) -> List<Int> {
-  proved require @items.all_distinct(item => item) and panel.all_distinct(candidate => candidate)
+  proved require @candidates.all_distinct(item => item)
+    and panel.all_distinct(candidate => candidate)
   proved require @are_candidates(panel)
-  claim result.size == panel.size and is_choice_from(@items, result)
+  claim result.size == panel.size and is_choice_from(@candidates, result)
 
-  panel.map(candidate => @items[candidate]).sorted()
+  panel.map(candidate => @candidates[candidate]).sorted()
 }
 
 fn Sample.information(self, panel: [Int]) -> F64 {
@@ -198,7 +212,7 @@ spec fn are_probabilities(values: [F64]) -> Bool {
 }
 
 spec fn Sample.are_candidates(self, lineup: [Int]) -> Bool {
-  every candidate in lineup { 0 <= candidate < @candidate_count }
+  every candidate in lineup { 0 <= candidate < @candidates.size }
 }
 
 spec fn View.fits(self, item_count: Int, candidate_count: Int) -> Bool {
