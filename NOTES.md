@@ -30,6 +30,7 @@
 - The kept item is the latest pick among the answers that stand, from any panel. Rejecting other items leaves it, undoing a pick brings back the one before, and undoing its rejection keeps it again.
 - A pick of an item that was already rejected still replaces the pick before it, so nothing is kept.
 - The kept item takes one of the panel's places, and the others are chosen to go with it, however unlikely it is. A panel of the caller's own needn't have it.
+- On a panel of two, a kept item that's far from the likely ones may be shown with another unlikely one, since that's what divides them. Only one such panel is considered, whatever `drafts` is.
 - Every call of `reject` that succeeds is one answer to undo, even if its list is empty or its items were already out.
 - A warning stops nothing, and later answers or an undo can clear it. It also comes when the item is there but the person is much less careful than any of the ways says.
 - A rejection says only "not this one", and doesn't count against the item's neighbors.

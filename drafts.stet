@@ -2,6 +2,7 @@
 // on a large collection, and leaves the exact comparison to its caller.
 
 import random { Rng }
+import ./collection { Collection }
 import ./information { Forecast, are_bounded, mix_in }
 import ./person { Person }
 import ./tallies { are_shares }
@@ -10,6 +11,10 @@ import ./ways { Way }
 // How many items are tried for a panel, and how many it's judged on, beyond the panel's own size.
 const spare_candidates = 48
 const spare_sample = 320
+
+// Counterweights are sought in this many rings, which reach a little beyond the kept item.
+const ring_count = 20
+const rings_to_kept = 16.0
 
 // Stands in for all of the remaining items.
 type Sample {
@@ -49,7 +54,7 @@ pub fn propose(
 ) -> List<List<Int>> {
   proved require can_draw(remaining, probabilities)
   proved require if kept is some(item) { remaining.has(item) and panel_size > 0 }
-  proved require every way in ways { way.collection.size == probabilities.size }
+  proved require ways.size > 0 and every way in ways { way.collection.size == probabilities.size }
   proved require way_shares.size == ways.size and are_shares(way_shares, probabilities.size)
   claim result.size <= max(count, 1)
   claim if count > 0 { result.size > 0 }
@@ -60,7 +65,17 @@ pub fn propose(
   if remaining.size <= panel_size { return [copy remaining] }
 
   (items, shares) = draw(remaining, probabilities, panel_size + spare_sample, edit rng)
-  candidates = candidates_from(items.first_items(panel_size + spare_candidates), kept)
+  var candidates = candidates_from(items.first_items(panel_size + spare_candidates), kept)
+
+  // A larger panel needs no counterweight, since its other places can divide the likely items.
+  if kept is some(item) and panel_size == 2 {
+    likely = items[0]
+    way = way_shares.find_max_by(row => row[likely]) else panic("there's always a way")
+    for other in counterweights(ways[way].collection, remaining, likely, item) {
+      candidates.push_unique(other)
+    }
+  }
+
   views = List.filled_by(ways.size, at => View(ways[at], way_shares[at], items, candidates))
   sample = Sample { probabilities: shares, candidates, views }
 
@@ -76,6 +91,10 @@ pub fn propose(
 
     sample.improve(edit lineup, first_free, panel_size)
     panels.push_unique(sample.items_of(lineup[..panel_size]))
+
+    // With one place to fill, this draft has tried every panel. Stopping pays for the
+    // counterweights.
+    if panel_size - first_free == 1 { break }
     rng.shuffle(edit lineup[first_free..])
   }
 
@@ -86,6 +105,21 @@ pub fn propose(
 fn candidates_from(drawn: [Int], kept: Int?) -> List<Int> {
   item = kept else return copy drawn
   [item] + drawn.filter(other => other != item)
+}
+
+// Beside a kept item that's far from the likely ones, any of those would be picked by everyone, and
+// tell nothing. It takes an item that's about as far off on their other side to divide them. So
+// this draws rings around a likely item, and returns what's farthest from the kept one in each.
+fn counterweights(collection: Collection, remaining: [Int], likely: Int, kept: Int) -> List<Int> {
+  ring_width = collection.distance(likely, kept) / rings_to_kept
+  var farthest = List.filled(ring_count, kept), gaps = List.filled(ring_count, 0.0)
+  for item in remaining {
+    ring = (collection.distance(likely, item) / ring_width).to_int(0, ring_count - 1) else continue
+    gap = collection.distance(kept, item)
+    if gap > gaps[ring] { (farthest[ring], gaps[ring]) = (item, gap) }
+  }
+
+  farthest
 }
 
 fn View.new(way: Way, shares: [F64], items: [Int], candidates: [Int]) -> View {

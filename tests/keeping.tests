@@ -149,3 +149,49 @@ test "a refused pick leaves the kept item as it was" {
   expect search.pick([4, 5], closest: 3) fails :not_on_panel(3)
   expect_offer(search, [0, 3], 0.334327)
 }
+
+// Narrows a search of a ruler down to the items around one, by picks from ever closer pairs.
+fn close_in(edit search: Search, center: Int) {
+  for gap in [400, 200, 100, 50] {
+    for side in [-1, 1, -1, 1, -1, 1] { search.pick([center, center + side * gap], center) }
+  }
+}
+
+// Returns the most that a panel tells with the kept item and one of every 20th item.
+fn best_pair_with(search: Search, kept: Int) -> F64 {
+  others = search.remaining().filter(item => item % 20 == 0 and item != kept)
+  others.map(item => search.expected_information([item, kept])).max() else panic("there are some")
+}
+
+test "a far-off pick gets a companion that divides the likely items, under the way that's likely" {
+  size = 3000
+  by_order = Way { collection: ruler(size), person: Person {} }
+  jumbled = line(List.filled_by(size, item => F64(item * 1237 % size)))
+  unlikely = Way { collection: jumbled, person: Person {}, starting_weight: 1e-9 }
+  ways: List<Way> = if each(false, true) { [unlikely, by_order] } else { [by_order] }
+
+  var search = Search.from_ways(ways, Options { panel_size: 2, keeps_latest_pick: true })
+  close_in(edit search, 1500)
+  kept = each(700, 1350, 1800, 2900)
+  search.pick([1500, kept], closest: kept)
+
+  panel = search.next_panel() else panic("nothing was rejected")
+  expect search.probabilities()[kept] < 1e-6 and panel.items.has(kept)
+  expect panel.information >= 0.9 * best_pair_with(search, kept)
+}
+
+test "a far-off pick's companion is never an item that was rejected" {
+  var search = Search(ruler(3000), Options { panel_size: 2, keeps_latest_pick: true })
+  close_in(edit search, 1500)
+  search.pick([1500, 1800], closest: 1800)
+  expect search.next_panel() is some(before) and before.items[0] < 1400
+
+  search.reject(List.filled_by(1400, item => item))
+  expect search.next_panel() is some(after) and after.items[0] >= 1400 and after.items[1] == 1800
+}
+
+test "a pick is kept among items that are all alike" {
+  var search = Search(line([1.0; 100]), Options { panel_size: 2, keeps_latest_pick: true })
+  search.pick([0, 99], closest: 99)
+  expect search.next_panel() is some(panel) and panel.items.size == 2 and panel.items[1] == 99
+}
