@@ -1,7 +1,8 @@
 // Checks that someone who never slips finds their item among 100,000, well within a session, both
-// when the search knows how they judge and when it has to learn that.
+// when the search knows how they judge and when it has to learn that, and with or without their
+// latest pick kept in view.
 
-import closest { Collection, Person, Search, Way }
+import closest { Collection, Options, Person, Search, Way }
 import random { Rng }
 
 const size = 100_000
@@ -14,6 +15,10 @@ fn random_points(edit rng: Rng) -> Collection {
 fn is_found(take search: Search, theirs: Collection, wanted: Int) -> Bool {
   for _ in 0..most_panels {
     shown = search.next_panel()?.items else panic("nothing was rejected")
+    if search.options.keeps_latest_pick and search.answers.last() is some(:picked(_, latest)) {
+      if not shown.has(latest) { panic("the latest pick wasn't kept") }
+    }
+
     if shown.has(wanted) { return true }
     if search.warning() is some(warning) { panic("a false alarm: {warning}") }
 
@@ -29,9 +34,13 @@ fn main() -> u8 {
   var rng = random.new(7)
   theirs = random_points(edit rng)
   wanted = rng.below(size)
-  if not is_found(Search(theirs), theirs, wanted) { return 1 }
-
   collections = [random_points(edit rng), random_points(edit rng), theirs]
   ways = collections.map(collection => Way { collection, person: Person {} })
-  if is_found(Search.from_ways(ways), theirs, wanted) { 0 } else { 1 }
+  for keeps_latest_pick in [false, true] {
+    options = Options { keeps_latest_pick }
+    if not is_found(Search(theirs, options), theirs, wanted) { return 1 }
+    if not is_found(Search.from_ways(ways, options), theirs, wanted) { return 1 }
+  }
+
+  0
 }

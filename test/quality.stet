@@ -1,6 +1,6 @@
 // Compares the offered panel with a good one, on collections that are several times the size of the
 // sample that drafts are judged on. It does so as a search goes on, and the probabilities go from
-// even to very uneven.
+// even to very uneven. If the latest pick is kept, the good panel has to have it too.
 
 import closest { Collection, Options, Search }
 import random { Rng }
@@ -24,12 +24,14 @@ fn crowded_points(edit rng: Rng) -> List<List<F64>> {
 
 // Returns the information of a good panel, which is found slowly and with no sample. Starting from
 // the favorites, it tries every item in every place, until that gains less than 1%.
-fn good_information(search: Search) -> F64 {
+fn good_information(search: Search, kept: Int?) -> F64 {
   var panel = search.favorites(panel_size).map(favorite => favorite.item)
+  if kept is some(item) and not panel.has(item) { panel[0] = item }
   var best = search.expected_information(panel)
   loop {
     before = best
     for place in 0..panel_size {
+      if kept == panel[place] { continue }
       for item in search.remaining() {
         if panel.has(item) { continue }
         var changed = copy panel
@@ -45,29 +47,36 @@ fn good_information(search: Search) -> F64 {
 
 // Returns the share of a good panel's information that each panel of one search has. The person
 // slips on the second panel, which leaves the likely items in more than one place.
-fn shares_in_search(points: [List<F64>], edit rng: Rng) -> List<F64> {
+fn shares_in_search(points: [List<F64>], keeps_latest_pick: Bool, edit rng: Rng) -> List<F64> {
   collection = Collection.from_features(points)
   wanted = rng.below(size)
 
-  var search = Search(collection, Options { panel_size }), shares = List<F64>()
+  var search = Search(collection, Options { panel_size, keeps_latest_pick })
+  var shares = List<F64>(), kept: Int? = none
   for round in 0..rounds {
     panel = search.next_panel() else panic("the wanted item is never rejected")
-    shares.push(panel.information / good_information(search))
+    shares.push(panel.information / good_information(search, kept))
 
     by_distance = panel.items.sorted_by(item => collection.distance(wanted, item))
-    search.pick(panel.items, by_distance[if round == 1 { 1 } else { 0 }])
-    search.reject(panel.items.filter(item => item != wanted))
+    picked = by_distance[if round == 1 { 1 } else { 0 }]
+    search.pick(panel.items, picked)
+    if keeps_latest_pick { kept = picked }
+    search.reject(panel.items.filter(item => item != wanted and kept != item))
   }
 
   shares
 }
 
-fn main() -> u8 {
+fn are_panels_good(keeps_latest_pick: Bool) -> Bool {
   var rng = random.new(1)
-  shares = shares_in_search(even_points(edit rng), edit rng)
-    + shares_in_search(crowded_points(edit rng), edit rng)
+  shares = shares_in_search(even_points(edit rng), keeps_latest_pick, edit rng)
+    + shares_in_search(crowded_points(edit rng), keeps_latest_pick, edit rng)
 
   mean = shares.sum() / F64(shares.size)
   Log.line("shares {shares.map(share => share.to_fixed(3)).join(" ")}, mean {mean.to_fixed(3)}")
-  if shares.all(share => share >= least_share) and mean >= least_mean_share { 0 } else { 1 }
+  shares.all(share => share >= least_share) and mean >= least_mean_share
+}
+
+fn main() -> u8 {
+  if [false, true].all(keeps_latest_pick => are_panels_good(keeps_latest_pick)) { 0 } else { 1 }
 }

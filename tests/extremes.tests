@@ -110,3 +110,35 @@ test "a list of one way is exactly a plain search, whatever its weight and the o
       and listed.warning() == plain.warning()
   }
 }
+
+test "keeping the latest pick changes nothing but the panels, in any search" (
+  odd_ways: [OddWay; 2],
+  panel_size: SmallPanel,
+  false_alarm_rate: FalseAlarmRate,
+  seed: Int,
+  steps: List<Step>,
+) {
+  ways = odd_ways.map(odd => odd.way())
+  options = Options { panel_size, false_alarm_rate, drafts: 2, seed }
+  var plain = Search.from_ways(ways, options)
+  var keeping = Search.from_ways(ways, Options { ..options, keeps_latest_pick: true })
+
+  for step in steps {
+    panel = next_items(keeping)
+    apply(edit plain, step, panel)
+    apply(edit keeping, step, panel)
+
+    expect keeping.probabilities() == plain.probabilities()
+    expect keeping.way_probabilities() == plain.way_probabilities()
+    expect keeping.favorites(5) == plain.favorites(5) and keeping.warning() == plain.warning()
+
+    if keeping.answers.last_where(answer => answer is :picked(_, _)) is some(:picked(_, latest))
+        and keeping.remaining().has(latest) {
+      expect keeping.next_panel() is some(offered)
+        and offered.items.has(latest)
+        and offered.information == plain.expected_information(offered.items)
+    } else {
+      expect keeping.considered_panels() == plain.considered_panels()
+    }
+  }
+}

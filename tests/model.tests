@@ -128,6 +128,27 @@ fn expect_warning(search: Search, lines: [Line], answers: [Answer]) {
   }
 }
 
+// Returns the item that was picked last, unless it's been rejected.
+fn pick_to_keep(answers: [Answer]) -> Int? {
+  picks = answers.filter_map(answer => if answer is :picked(_, item) { item } else { none })
+  latest = try picks.last()
+  if are_possible(answers)[latest] { latest } else { none }
+}
+
+// Every panel has the kept item, and one of its other places has the best item for it.
+fn expect_kept(search: Search, lines: [Line], answers: [Answer], kept: Int) {
+  for panel in search.considered_panels() {
+    expect panel.items.has(kept) and panel.items.is_sorted()
+
+    others = panel.items.filter(item => item != kept)
+    spares = search.remaining().filter(item => not panel.items.has(item))
+    expect others.is_empty() or others.any(out => spares.all(spare => {
+      changed = panel.items.map(item => if item == out { spare } else { item })
+      expected_gain(lines, answers, changed) <= panel.information + 1e-5
+    }))
+  }
+}
+
 fn expect_panel(search: Search, lines: [Line], answers: [Answer]) {
   possible = are_possible(answers)
   remaining = possible.count(is_possible => is_possible)
@@ -153,15 +174,15 @@ fn Line.way(self) -> Way {
 }
 
 // One line makes a plain search, and more make one from ways.
-fn search_on(lines: [Line]) -> Search {
+fn search_on(lines: [Line], keeps_latest_pick: Bool) -> Search {
   ways = lines.map(line => line.way())
-  options = Options { panel_size: 3, false_alarm_rate: 0.5 }
+  options = Options { panel_size: 3, false_alarm_rate: 0.5, keeps_latest_pick }
   [only] = ways else return Search.from_ways(ways, options)
   Search(only.collection, Options { ..options, person: only.person })
 }
 
-fn expect_agreement(lines: [Line], steps: [Step]) {
-  var search = search_on(lines)
+fn expect_agreement(lines: [Line], steps: [Step], keeps_latest_pick: Bool = false) {
+  var search = search_on(lines, keeps_latest_pick)
   var answers = List<Answer>(), earlier = List<Search>()
   for step in steps {
     match step {
@@ -193,6 +214,9 @@ fn expect_agreement(lines: [Line], steps: [Step]) {
     expect_ways(search, lines, answers)
     expect_panel(search, lines, answers)
     expect_warning(search, lines, answers)
+    if keeps_latest_pick and pick_to_keep(answers) is some(kept) {
+      expect_kept(search, lines, answers, kept)
+    }
   }
 }
 
@@ -210,4 +234,12 @@ test "a search with several ways agrees with the model after any answers" (steps
 
 test "a search agrees with the model once a way's weights are too small for a float" {
   expect_agreement([shuffled, plain], List.filled(270, Step.pick(3, [0, 1])))
+}
+
+test "a search that keeps the latest pick agrees with the model" (steps: List<Step>) {
+  expect_agreement([plain], steps, keeps_latest_pick: true)
+}
+
+test "a search that keeps the latest pick agrees with the model for two ways" (steps: List<Step>) {
+  expect_agreement([shuffled, plain], steps, keeps_latest_pick: true)
 }
