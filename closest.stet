@@ -405,7 +405,7 @@ pub fn Search.warning(self) -> Warning? {
 // `panel_size` if fewer items remain. Asking again gives the same panel, until the answers change.
 pub fn Search.next_panel(self) -> Panel? {
   claim (result is none) == @remaining().is_empty()
-  claim if result is some(panel) { @may_offer(panel.items) }
+  claim if result is some(panel) { @may_offer(panel.items) and @has_kept_item(panel.items) }
   claim if result is some(panel) {
     (any other in @considered_panels() { identical(other, panel) })
       and every other in @considered_panels() { other.information <= panel.information }
@@ -418,6 +418,7 @@ pub fn Search.next_panel(self) -> Panel? {
 pub fn Search.considered_panels(self) -> List<Panel> {
   claim result.is_empty() == @remaining().is_empty()
   claim every panel in result { @may_offer(panel.items) }
+  claim every panel in result { @has_kept_item(panel.items) }
   claim every panel in result {
     identical(panel.information, @information(panel.items, @probabilities(), @way_shares()))
   }
@@ -448,9 +449,14 @@ pub fn Search.considered_panels(self) -> List<Panel> {
 // Returns the item that every panel has to have, if there is one. A rejected item never returns, so
 // it isn't kept, and an earlier pick doesn't take its place.
 fn Search.kept_item(self, remaining: [Int]) -> Int? {
+  proved require every item: Int { remaining.has(item) == @is_remaining(item) }
+  claim every item: Int { (result == item) == @keeps(item) }
+
   if not @options.keeps_latest_pick { return none }
 
-  for answer in reverse @answers {
+  for at, answer in reverse @answers {
+    invariant every later in at..@answers.size { @answers[later] is not :picked(_, _) }
+
     if answer is :picked(_, closest) {
       return if remaining.has(closest) { closest } else { none }
     }
@@ -518,6 +524,19 @@ pub proof fn warns_as_each_way_alone(search: Search, alone: [Search]) {
     identical(other.tallies[0].evidence, search.tallies[at].evidence)
       and other.remaining() == search.remaining()
   }
+}
+
+// For the same answers, keeping the latest pick changes no probability, favorite or warning.
+pub proof fn keeping_changes_only_panels(a: Search, b: Search, count: Size) {
+  require identical(a.collection, b.collection), identical(a.ways, b.ways)
+  require identical(a.options, Options { ..b.options, keeps_latest_pick: true })
+  require a.answers == b.answers, a.adds_up(), b.adds_up()
+  claim identical(a.probabilities(), b.probabilities())
+  claim identical(a.way_probabilities(), b.way_probabilities())
+  claim identical(a.favorites(count), b.favorites(count))
+  claim a.warning() == b.warning()
+
+  prove identical(a.tallies, b.tallies)
 }
 
 // Items that tie under every way have the same weight.
@@ -623,6 +642,21 @@ pub spec fn Search.may_offer(self, panel: [Int]) -> Bool {
   panel.size == min(@options.panel_size, @remaining().size)
     and has_no_repeats(panel)
     and every item in panel { @is_remaining(item) }
+}
+
+// Whether the option is on, and this item was picked last and hasn't been rejected.
+pub spec fn Search.keeps(self, item: Int) -> Bool {
+  @options.keeps_latest_pick and @is_remaining(item) and any at, answer in @answers {
+    answer is :picked(_, closest)
+      and closest == item
+      and every later in at + 1..@answers.size { @answers[later] is not :picked(_, _) }
+  }
+}
+
+pub spec fn Search.has_kept_item(self, panel: [Int]) -> Bool {
+  every item: Int {
+    if @keeps(item) { panel.has(item) }
+  }
 }
 
 spec fn Answer.is_valid_in(self, collection: Collection) -> Bool {

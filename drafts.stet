@@ -62,6 +62,10 @@ pub fn propose(
     panel.size == min(panel_size, remaining.size) and is_choice_from(remaining, panel)
   }
 
+  claim if kept is some(item) {
+    every panel in result { panel.has(item) }
+  }
+
   if remaining.size <= panel_size { return [copy remaining] }
 
   (items, shares) = draw(remaining, probabilities, panel_size + spare_sample, edit rng)
@@ -72,6 +76,8 @@ pub fn propose(
     likely = items[0]
     way = way_shares.find_max_by(row => row[likely]) else panic("there's always a way")
     for other in counterweights(ways[way].collection, remaining, likely, item) {
+      invariant is_choice_from(remaining, candidates)
+
       candidates.push_unique(other)
     }
   }
@@ -87,6 +93,10 @@ pub fn propose(
   for draft in 0..count {
     invariant panels.size <= draft
     invariant sample.are_candidates(lineup)
+    invariant if kept is some(item) {
+      lineup[0] == 0 and every panel in panels { panel.has(item) }
+    }
+
     invariant lineup.size == candidates.size and lineup.all_distinct(candidate => candidate)
 
     sample.improve(edit lineup, first_free, panel_size)
@@ -103,6 +113,11 @@ pub fn propose(
 
 // Returns the items to try for a panel, starting with the kept one, whether or not it was drawn.
 fn candidates_from(drawn: [Int], kept: Int?) -> List<Int> {
+  proved require drawn.all_distinct(item => item)
+  claim result.size >= drawn.size and result.all_distinct(item => item)
+  claim every item in result { drawn.has(item) or kept == item }
+  claim if kept is some(item) { result.size > 0 and result[0] == item }
+
   item = kept else return copy drawn
   [item] + drawn.filter(other => other != item)
 }
@@ -111,6 +126,10 @@ fn candidates_from(drawn: [Int], kept: Int?) -> List<Int> {
 // tell nothing. It takes an item that's about as far off on their other side to divide them. So
 // this draws rings around a likely item, and returns what's farthest from the kept one in each.
 fn counterweights(collection: Collection, remaining: [Int], likely: Int, kept: Int) -> List<Int> {
+  proved require collection.has(likely) and remaining.has(kept)
+  proved require every item in remaining { collection.has(item) }
+  claim every item in result { remaining.has(item) }
+
   ring_width = collection.distance(likely, kept) / rings_to_kept
   var farthest = List.filled(ring_count, kept), gaps = List.filled(ring_count, 0.0)
   for item in remaining {
@@ -177,6 +196,7 @@ fn draw(
 fn Sample.improve(self, edit lineup: [Int], first_free: Size, panel_size: Size) {
   proved require panel_size <= lineup.size and @are_candidates(lineup)
   claim is_permutation(lineup, old lineup)
+  claim if 0 < first_free <= panel_size { lineup[0] == (old lineup)[0] }
 
   var best = @information(lineup[..panel_size])
   for place in first_free..panel_size {
@@ -194,6 +214,7 @@ fn Sample.items_of(self, panel: [Int]) -> List<Int> {
     and panel.all_distinct(candidate => candidate)
   proved require @are_candidates(panel)
   claim result.size == panel.size and is_choice_from(@candidates, result)
+  claim every candidate in panel { result.has(@candidates[candidate]) }
 
   panel.map(candidate => @candidates[candidate]).sorted()
 }
