@@ -454,9 +454,7 @@ fn Search.kept_item(self, remaining: [Int]) -> Int? {
 
   if not @options.keeps_latest_pick { return none }
 
-  for at, answer in reverse @answers {
-    invariant every later in at..@answers.size { @answers[later] is not :picked(_, _) }
-
+  for answer in reverse @answers {
     if answer is :picked(_, closest) {
       return if remaining.has(closest) { closest } else { none }
     }
