@@ -87,6 +87,49 @@ fn main() {
 
 Each pair of a way and an item has a weight: the way's starting weight, times the chance of the picks under that way if that item is wanted. An item's probability is its pairs' share of the weight of all pairs whose item remains, and so is a way's. Only the ratios of the starting weights matter. Panels are chosen to find the item, and learning only the way counts for nothing, so a search may well find the item and leave the way in doubt.
 
+## Keeping the latest pick in view
+With `keeps_latest_pick: true`, the item that was picked last stays on every panel until another pick replaces it, so the person has it to hold the new ones against. A pick from a panel of your own counts too. It takes one of the panel's places, in the collection's order as usual, and the others are chosen to go with it. For the same answers, only the panels differ.
+
+**A rejected item is never kept,** and no earlier pick takes its place. So if you reject what people have seen, leave out their pick.
+
+```stet
+import local/closest { Collection, Options, Search }
+
+fn main() {
+  // There are 100 shades of gray, and this person would know shade 70 on sight.
+  shades = Collection.from_features(List.filled_by(100, shade => [F64(shade)]))
+  var search = Search(shades, Options { keeps_latest_pick: true })
+
+  while search.next_panel() is some(panel) {
+    Console.print("Which is closest: {panel.items}?")
+    if panel.items.has(70) {
+      Console.print("It's shade 70.")
+      return
+    }
+
+    picked = panel.items.min_by(item => shades.distance(70, item)) else panic("an empty panel")
+    search.pick(panel.items, closest: picked)
+    search.reject(panel.items.filter(item => item != picked))
+
+    // A pick that's all that remains would be offered forever.
+    if panel.items.size == 1 { break }
+  }
+}
+```
+
+**With the default panel of 4, a search takes about half a panel more,** and with a panel of 2 about four more. Each figure here is the mean of 500 simulated searches among 500 random items with six features, for the default `person`. bench/keeping.stet repeats them.
+
+| `panel_size` | 2 | 3 | 4 | 6 |
+|-|-|-|-|-|
+| Panels until a favorite is above 90%, with the option off | 22.5 | 14.4 | 11.1 | 8.0 |
+| With it on | 26.8 | 15.3 | 11.5 | 8.2 |
+| Panels until the item is shown, with the option off | 14.5 | 9.1 | 7.0 | 5.4 |
+| With it on | 18.1 | 10.6 | 7.7 | 5.8 |
+
+In the first two rows nothing is rejected, and that favorite was right in 92% to 97% of searches, with the option on or off. In the last two, each panel is rejected, but for a kept pick.
+
+A panel is usually quicker with the option on, as there's one place fewer to fill. A panel of 4 took 22 ms in place of 30 for 1,000 items, and 420 ms in place of 680 for a million. The exception is a panel of 2 with `drafts: 1`, which took 10% to 30% longer for 100,000 items or more. That's because a panel of 2 also looks through the whole collection for a companion. If the kept item is far from the likely ones, it takes another unlikely item, on their far side, to divide them.
+
 ## Calls
 | Call | What it does |
 |-|-|
@@ -97,7 +140,7 @@ Each pair of a way and an item has a weight: the way's starting weight, times th
 | `Search.from_ways(ways, options)` | Starts with several ways of judging, and uses each one's `person` in place of the options'. It fails with `:empty`, or with `:wrong_size(way)` or `:bad_weight(way)` for the first way whose collection differs in size from way 0's, or whose starting weight isn't finite and above 0. |
 | `next_panel()` | Returns the items to show and their expected information in bits, or none if all are rejected. |
 | `pick(panel, closest)` | Records which item is closest. The panel may be one of your own. |
-| `reject(items)` | Rules items out. If people would know their item on sight, reject each panel that lacks it, so that those items aren't shown again. |
+| `reject(items)` | Rules items out. If people would know their item on sight, reject each panel that lacks it, so that those items aren't shown again. Leave out a pick that you want kept. |
 | `undo()` | Takes back the latest pick or rejection, and returns it. |
 | `favorites(count)`, `probabilities()`, `remaining()` | Return the likeliest items, every item's probability, and the items that aren't rejected. |
 | `way_probabilities()` | Returns each way's probability, in the list's order. They're all 0 if every item is rejected. |
@@ -115,8 +158,9 @@ Someone who wants an item picks each of a panel's items in proportion to 1 / dis
 | `person: Person { slip_rate }` | 0.1 | From 1e-100 to below 1. |
 | `person: Person { sharpness }` | 6 | Lower it if your distances match people's judgment only roughly. If all distances are much alike, as with hundreds of independent features, an answer tells little, so reduce the features first. |
 | `false_alarm_rate` | 0.05 | At most this share of searches are ever warned, whichever item is wanted, if the picks follow the model and that item isn't rejected. With several ways, they may follow any one, however low its starting weight. |
-| `drafts` | 6 | How many panels are drafted each time. |
+| `drafts` | 6 | How many panels are drafted each time. A panel of 2 with a kept item needs only one. |
 | `seed` | 0 | The same seed and answers give the same panels. |
+| `keeps_latest_pick` | false | Keeps the item that was picked last on every panel, unless it's rejected. |
 
 The warning compares each remaining item with a guesser, who picks at random half the time and otherwise follows the model. **The guesser wants either that same item or, just as likely, one drawn evenly from the whole collection,** rejected items included. The answers fit nothing when, for every remaining item, the picks are at least 1 / `false_alarm_rate` times likelier from the guesser than from someone who wants that item. With several ways, each has its own guesser, and the warning comes exactly when a search with each way alone would give it.
 
@@ -164,6 +208,7 @@ These hold for any number of ways. The weight of a way and an item is kept as a 
 - **Undoing a pick or a rejection restores the whole search exactly.** Two searches with the same ways, options and answers are the same, whatever was undone along the way.
 - **A panel has no repeats,** and is as full as the remaining items allow.
 - **The offered panel is one of those considered,** and none of them has a higher figure for expected information. The figure is never negative or NaN. That it's right, and that the panels considered are good ones, is only tested.
+- **With `keeps_latest_pick`, the latest pick is on the offered panel and on every one considered,** unless it's rejected. For the same answers, the option makes no difference to the items' or ways' probabilities, the favorites or the warning. That the panels are unchanged while nothing is kept, and that the other places go well with a kept item, is only tested.
 - **The favorites are the remaining items with the most weight,** best first, each once and with its own probability. Items that tie under every way have the same weight, and ties go to the earlier item.
 - **The warning is `:all_rejected` exactly when no item remains.** Otherwise it's `:nothing_fits` exactly when the odds of guessing reach 1 / `false_alarm_rate` under every way, which is exactly when a search with each way alone would warn, whatever the starting weights. Those odds are never NaN. They give no warning before the first pick, or while, under any way, a remaining item explains the picks at least as well as anyone who guesses half the time. That they're right, that they ever give a warning, and the rate of false alarms are only tested.
 - **An answer is refused exactly when** it names an unknown item, has a panel with a repeat, or picks an item that isn't on its panel. A refused answer changes nothing, and any other is added to `answers`.
@@ -186,6 +231,8 @@ Undo also checks that it takes back only what was added, but that's proved to pa
 - A list of one way gives exactly a plain search's probabilities, panels and warnings.
 - The drafts follow every way at its present probability, and the caller's `person`, `seed` and `drafts`, and read a table that isn't symmetric the right way round.
 - With one way, on a few collections of 16, the offered panel is within 2% of the best of all panels. In two searches of 1,200 items, where drafts are judged on a sample, it's within 10% of a panel found by trying every item in every place, and within 2% on average. With more features it can fall further short: trials with 12 and 64 found gaps of about 6% on average, and up to 13%.
+- Those two searches meet the same limits with the latest pick kept, against panels that have it too. On a line of 3,000 items, a panel of 2 with a very unlikely pick is within 10% of the best found among every 20th item. In trials with up to 8 features, such pairs averaged 87% to 100% of the best, and the worst had 44%.
+- With `keeps_latest_pick` off, one search's panels are those recorded before the option existed. With it on and nothing to keep, they're the same as with it off.
 - False alarms stay within their rate, over every way that the first 6 to 12 picks can go: on a collection of 2, for each item in collections of 6 and 9, for an item that's unlike 100 others, and for someone who follows a way whose starting weight is as low as 1e-200. On all but the first, that includes people who reject the panel, the favorite, or the item that's farthest from theirs.
 - Simulated people who reject each panel that lacks their item find it, or are warned when it's missing. With three ways, the search finds their item, and can learn their way.
 - Straight-line distances are worked out correctly, and each refusal gives the right reason.

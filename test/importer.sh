@@ -1,5 +1,5 @@
 #!/bin/sh
-# Adds the package to a new program, and proves three uses of it there. An importer proves some of the
+# Adds the package to a new program, and proves four uses of it there. An importer proves some of the
 # package's claims again, and that can fail even when they pass in this folder.
 set -eu
 
@@ -42,7 +42,13 @@ stet run src/main.stet > output.txt
 grep -x "It's taffeta: 0.99" output.txt
 grep -x "They go by weave: 0.96" output.txt
 
-# The third never picks, so it leaves out code that the package's claims mention.
+# The third is its example that keeps the latest pick.
+example 3 > src/main.stet
+stet prove
+stet run src/main.stet > output.txt
+grep -x "It's shade 70." output.txt
+
+# The fourth never picks, so it leaves out code that the package's claims mention.
 cat > src/main.stet <<'END'
 import local/closest { Collection, Search }
 
