@@ -199,24 +199,30 @@ Each figure is from 100 simulated searches among 500 random items with six featu
 | The program's peak memory, for that million | 180 MB | 240 MB | 410 MB | 750 MB |
 
 ## What's proved
-These hold for any number of ways. The weight of a way and an item is kept as a logarithm, to about 2 parts in 10^8 for each pick. An item's weight is the mean of its pairs', and a way's is the mean of its pairs' whose item remains. Those means are rounded in the same way, so items whose weights are that close may tie.
+These hold for any number of ways. **None of them says that a search finds the item.** That's only tested, and REVIEWS.md has a case where it doesn't, with `keeps_latest_pick` and panels of 2.
 
-- **No pick eliminates an item or a way.** A pick multiplies each pair's weight by a chance of at least that way's `slip_rate` divided by the size of its panel. That it's the very chance that the model gives is only tested.
-- **The items' probabilities are in proportion to their weights.** A rejected item's is exactly 0, and any other is above 0, at most 1, and never NaN. One that's too small for a float is reported as about 2e-308, but only if another item is over 2^900 times as likely, or with several ways, if each of its pairs is outweighed over 2^800 times by another pair. That they add up to one is only tested.
-- **The ways' probabilities are in proportion to their weights,** with the same floor. They're all 0 if every item is rejected, and otherwise each is above 0 and at most 1. That they add up to one, and start in the ratios of the starting weights, is only tested.
+Several rules speak of weights. Each pair of a way and an item has one, which every pick multiplies by a chance. An item's weight is the mean of its pairs', and a way's is the mean of its pairs' whose item remains. Each pick and each mean is rounded by about 2 parts in 10^8, so items whose weights are that close may tie.
+
+**The model's arithmetic is only tested:** that those chances are the model's and favor closer items, that the ways start in the ratios of their starting weights, that probabilities add up to one, and that the expected information and the odds of guessing are right.
+
+- **No pick eliminates an item or a way.** A pick multiplies each pair's weight by at least that way's `slip_rate` divided by the size of the panel.
+- **The items' probabilities are in proportion to their weights.** A rejected item's is exactly 0, and any other is above 0 and at most 1. One that's too small for a float is reported as about 2e-308, but only if another item is about 2^800 times as likely, or more.
+- **The ways' probabilities are in proportion to their weights.** They're all 0 if every item is rejected, and otherwise each is above 0 and at most 1. A way too may be reported as about 2e-308, but there it's only tested that it has to be far behind.
 - **A rejected item is on no panel and among no favorites,** whatever is picked, rejected or undone later, unless that rejection itself is undone.
 - **Undoing a pick or a rejection restores the whole search exactly.** Two searches with the same ways, options and answers are the same, whatever was undone along the way.
 - **A panel has no repeats,** and is as full as the remaining items allow.
-- **The offered panel is one of those considered,** and none of them has a higher figure for expected information. The figure is never negative or NaN. That it's right, and that the panels considered are good ones, is only tested.
-- **With `keeps_latest_pick`, the latest pick is on the offered panel and on every one considered,** unless it's rejected. For the same answers, the option makes no difference to the items' or ways' probabilities, the favorites or the warning. That the panels are unchanged while nothing is kept, and that the other places go well with a kept item, is only tested.
+- **The offered panel is the best of those considered,** by its figure for expected information, which is never negative or NaN. There may be just one to consider, and that any of them is a good panel is only tested.
+- **With `keeps_latest_pick`, the latest pick is on the offered panel and on every one considered,** unless it's rejected. That the other places go well with it, and that the panels are unchanged while nothing is kept, is only tested.
+- **For the same answers, that option changes no probability, favorite or warning.**
 - **The favorites are the remaining items with the most weight,** best first, each once and with its own probability. Items that tie under every way have the same weight, and ties go to the earlier item.
-- **The warning is `:all_rejected` exactly when no item remains.** Otherwise it's `:nothing_fits` exactly when the odds of guessing reach 1 / `false_alarm_rate` under every way, which is exactly when a search with each way alone would warn, whatever the starting weights. Those odds are never NaN. They give no warning before the first pick, or while, under any way, a remaining item explains the picks at least as well as anyone who guesses half the time. That they're right, that they ever give a warning, and the rate of false alarms are only tested.
+- **The warning is `:all_rejected` exactly when no item remains.** Otherwise it's `:nothing_fits` exactly when the odds of guessing reach 1 / `false_alarm_rate` under every way. The odds of guessing are how many times likelier the picks are from the guesser described above, for the remaining item that fits best. That they ever get so high, and the rate of false alarms, are only tested.
+- **`:nothing_fits` never comes before the first pick,** or while some remaining item, under some way, explains the picks at least as well as the guesser does, whichever item the guesser wants. With several ways, it comes exactly when it would for each of them alone, whatever the starting weights.
 - **An answer is refused exactly when** it names an unknown item, has a panel with a repeat, or picks an item that isn't on its panel. A refused answer changes nothing, and any other is added to `answers`.
 - **A collection is refused exactly when** it has no numbers, a row of the wrong length or a number that isn't finite, or is a table with a negative distance or anything but 0 on its diagonal. A table's distances are read back as they were given, and no distance is negative or NaN.
 - **A list of ways is refused exactly when** it's empty, its collections differ in size, or a starting weight isn't finite and above 0. Which way the error names is only tested.
-- **Making a collection or a search always comes to an end, and so does every call on a search.** None of them can panic, except as the next section says.
+- **No call runs forever or panics,** whether it makes a collection, starts a search or is a call on a search, except for the checks in the next section.
 
-The proofs are about calls that get past those checks, and don't run out of memory. They take std's sorts and random numbers as given. They also take `log2` and `exp2` as they are, so a weight and its logarithm agree only as far as those two are right.
+The proofs are about calls that get past those checks, and don't run out of memory. They take std's sorts and random numbers as given, and also its `log2` and `exp2`, which are used because weights are kept as logarithms.
 
 ## What's checked at run time
 Each of these panics if it fails.
