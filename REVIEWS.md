@@ -28,3 +28,45 @@ Each of these panels is the best of those considered, so no claim is broken, and
 2. **A favorite can pass 90% with no warning when the answers fit nothing,** as README.md partly says. Among 500 items of 3 features, with nothing rejected, that happened in 20 of 20 searches for a missing item, and in 13 of 20 with random picks. Listing a careless way, even at a starting weight of 1e-9, left 7 of 20 missing items with no warning after 100 rejected panels (6 features), where all 20 were warned without it.
 3. **Many identical items can fill a panel, which then tells nothing.** Take 1,000 items at 0 and one at 1, and pick 0 from [0, 1000] by mistake. Over 20 seeds, item 1000 next appeared after 27 to 613 panels, and about 225 at the median. Every panel until then was four identical items. A kept pair among identical items can likewise be worth 0 bits when the best pair has 0.056, which is below the worst of 44% in README.md's trials.
 4. **The ticket's "no longer than today" is missed for a panel of 2 with `drafts: 1`,** as README.md says, and by more than its 30% when there are many features. For 20,000 items of 384 features, a panel took about 40 ms in place of 28.
+
+## 2027-01-09, at 0001df7
+One more bug, and one small gap. I looked where the review above didn't, and its findings still stand, since the code is the same. The terms are as above.
+
+### What I tried
+Everything went through a program that imports the package, and every pick in a whole search was from an offered panel.
+- About 2,000 whole searches among 1,000 items of 11 kinds, with keeping on and off and panels of 2 to 4. The kinds included skewed features, sparse tags, categories, families of near copies, 32 features, and tables for a tree, a one-way ring, and neighbors with 1e9 for "far". Every item was shown within 166 panels, and there was one false alarm.
+- Collections in which groups of 2 to 20 items have the same features. That found the bug.
+- Among 200,000 items, scaling the features by 2^-1060 to 2^1020, and adding a constant column of up to 1.7e308. The panel was the same, and took about as long.
+- Times for the largest sharpness, 150,000 separate rejections and undoing them all, panels as large as the collection, and up to 1,000 ways.
+- Saving the answers and options as JSON and resuming, loading options that are out of range, and 16 tasks that share a collection. That caller also passes `stet test` and `stet prove`.
+
+### Bug: with `keeps_latest_pick`, items that have the kept item's features are held back, sometimes until nearly everything else has been shown
+This needs only the default panel of 4, picks from offered panels, and no mistakes.
+
+**Input.** Take README.md's example for keeping, and change only its collection, to 1,000 items in 100 groups of ten that are alike:
+
+```stet
+shades = Collection.from_features(List.filled_by(1000, shade => [F64(shade / 10)]))
+```
+
+**The right answer.** Item 70 is shown within a few more panels than with the option off, where it's on the 9th if each panel is rejected. After six panels, items 70 to 79 have over 99.9% of the probability, and each panel has three free places. NOTES.md allows such items, and says that they stay tied until one is rejected, but a person can't reject or recognize what isn't shown. README.md gives the option's cost as about half a panel, and the ticket's aim is that a search shouldn't feel like going backwards.
+
+**What it did.** It kept item 71 from the third panel on, and filled the other places with items that it had all but ruled out, as in [69, 71, 85, 137]. **Item 70 came on panel 331,** when 990 of the 1,000 items had been rejected, though it was a joint favorite at 10% or more. There was no warning.
+
+It's common wherever features repeat, as ratings and categories do. These are the panels until the item is shown. Each panel is rejected, but for a kept pick, unless the row says otherwise.
+
+| Collection and people | Option off | Option on |
+|-|-|-|
+| README.md's 100 shades, with item 71 changed to equal 70. One never-slipping person, who wants 71 | 3 | 16 |
+| The 1,000 above. 28 never-slipping people, who want every 37th item | mean 8, most 14 | mean 166, most 333 |
+| 999 on a line in groups of three, with panels of 2. 100 never-slipping people, who want every 10th item | median 10, most 23 | median 997 |
+| The 1,000 above. 100 simulated people | median 9, most 15 | median 27, most 97 |
+| 1,000 items with three random ratings from 1 to 5. 100 simulated people | median 8, most 17 | median 29, most 87 |
+| The same, with nothing rejected | median 10, most 66 | median 29, and 5 reached my limit of 200 |
+
+So someone who never slips can fare far worse than someone who does. With each group's items moved 1e-6 apart, the fourth row's figures with the option on fall to a median of 5, and at most 14.
+
+No claim is broken, since each of these panels is the best of those considered. But in a search that I traced, the winning figure was 3e-16 bits on panel 50, and the same on panel 330.
+
+### For the owner to decide
+1. **With very many ways, a panel's time grows faster than README.md's "at most about in proportion".** In one run among 2,000 items of 8 features, a panel took 0.17 s with 10 ways, 3.3 s with 100, and 60 s with 1,000.
