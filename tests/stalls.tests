@@ -60,3 +60,31 @@ test "items that are like a mistaken pick don't crowd out the others on a panel 
   for _ in 0..3 { search.pick([0, 3], closest: 0) }
   expect is_shown(search, 4, most_panels: 8, rejects: false)
 }
+
+test "a pick that's far from five likely items doesn't hold them back" {
+  var search = Search(line([0.0, 100.0, 101.0, 102.0, 103.0, 104.0, 204.0]), keeping_pairs)
+  for _ in 0..3 { search.pick([0, 3, 6], closest: 3) }
+  search.pick([0, 6], closest: 0)
+  expect search.probabilities()[3].is_near(0.199996, 1e-6) and next_items(search).has(0)
+
+  // At a tie, this person picks the item that they didn't pick last.
+  var latest = 0, panels = 1
+  while not next_items(search).has(3) {
+    panel = next_items(search)
+    latest = panel.min_by(item => (search.collection.distance(3, item), item == latest))
+      else panic("it has 2")
+    search.pick(panel, latest)
+    panels += 1
+    expect panels <= 12
+  }
+}
+
+test "a large search soon comes back from a far-off pick" {
+  var search = Search(groups(10_000, each_has: 1), Options { ..keeping_pairs, seed: each(0..20) })
+  for _ in 0..12 {
+    answer(edit search, next_items(search), 4321, rejects: false)
+  }
+
+  search.pick([1000, 9000], closest: 1000)
+  expect is_shown(search, 4321, most_panels: 12, rejects: false)
+}
