@@ -406,6 +406,7 @@ pub fn Search.warning(self) -> Warning? {
 pub fn Search.next_panel(self) -> Panel? {
   claim (result is none) == @remaining().is_empty()
   claim if result is some(panel) { @may_offer(panel.items) and @has_kept_item(panel.items) }
+  claim if result is some(panel) and @options.panel_size > 2 { @has_likely_companion(panel.items) }
   claim if result is some(panel) {
     (any other in @considered_panels() { identical(other, panel) })
       and every other in @considered_panels() { other.information <= panel.information }
@@ -654,6 +655,22 @@ pub spec fn Search.keeps(self, item: Int) -> Bool {
 pub spec fn Search.has_kept_item(self, panel: [Int]) -> Bool {
   every item: Int {
     if @keeps(item) { panel.has(item) }
+  }
+}
+
+// Whether a panel shows a likely item beside the kept one, if one is kept and any other remains.
+pub spec fn Search.has_likely_companion(self, panel: [Int]) -> Bool {
+  every kept: Int {
+    if @keeps(kept) and @remaining().size > 1 {
+      any item in panel { item != kept and @is_likely(item, kept) }
+    }
+  }
+}
+
+// Whether no remaining item but the kept one weighs over 2^5 times as much as this one.
+pub spec fn Search.is_likely(self, item: Int, kept: Int) -> Bool {
+  every other in @remaining() {
+    other == kept or @surprise(item) <= @surprise(other) + 5 * units_per_bit
   }
 }
 

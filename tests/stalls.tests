@@ -2,6 +2,7 @@
 // test says otherwise, the person picks the item that's nearest to theirs, and the first of a tie.
 
 import closest { Collection, Options, Person, Search, Way }
+import random { Rng }
 
 const keeping = Options { keeps_latest_pick: true }
 const keeping_pairs = Options { keeps_latest_pick: true, panel_size: 2 }
@@ -14,7 +15,7 @@ fn groups(size: Size, each_has: Int) -> Collection {
 }
 
 fn next_items(search: Search) -> List<Int> {
-  search.next_panel()?.items else panic("the wanted item is never rejected")
+  search.next_panel()?.items else panic("some items remain")
 }
 
 // Someone who rejects leaves out a pick that's to be kept.
@@ -87,4 +88,104 @@ test "a large search soon comes back from a far-off pick" {
 
   search.pick([1000, 9000], closest: 1000)
   expect is_shown(search, 4321, most_panels: 12, rejects: false)
+}
+
+// Makes a line on which items often coincide, and a few are far from the rest.
+fn clumps(size: Size, edit rng: Rng) -> Collection {
+  places = 1 + size / (1 + rng.below(5))
+  line(
+    List.filled_by(size, _ => F64(rng.below(places)) * if rng.chance(0.1) { -20.0 } else { 1.0 })
+  )
+}
+
+// Starts a search of one or two ways, in which someone has already picked from panels of the
+// caller's own. They have only picked at random, and often the same item several times.
+fn misled_search(size: Size, options: Options, edit rng: Rng) -> Search {
+  ways = List.filled_by(1 + rng.below(2), _ => Way {
+    collection: clumps(size, edit rng),
+    person: Person {},
+  })
+
+  var search = Search.from_ways(ways, options)
+  for _ in 0..=rng.below(3) {
+    panel = rng.sample(search.remaining(), 2)
+    for _ in 0..=rng.below(4) { search.pick(panel, panel[0]) }
+  }
+
+  search
+}
+
+// Whether every item beside the kept one is a thousand times less likely than one that waits.
+fn is_wasted(search: Search, panel: [Int]) -> Bool {
+  some(:picked(_, kept)) =
+    search.answers.last_where(each => each is :picked(_, _)) else return false
+  if not panel.has(kept) { return false }
+
+  probabilities = search.probabilities()
+  shown =
+    panel.filter(item => item != kept).map(item => probabilities[item]).max() else return false
+  search.remaining().any(item => item != kept and probabilities[item] > 1000.0 * shown)
+}
+
+type SmallPanel = Int where 2 <= it <= 4
+
+// The ways in which a caller might report one panel.
+type Report =
+  | pick
+  | pick_and_reject
+  | pick_and_reject_each
+  | pick_and_reject_none
+  | pick_and_reject_again
+  | reject
+
+fn report(edit search: Search, panel: [Int], picked: Int, how: Report) {
+  others = panel.filter(item => item != picked)
+  if how != :reject { search.pick(panel, picked) }
+  match how {
+    :pick => {}
+    :pick_and_reject | :reject => search.reject(others)
+    :pick_and_reject_each => for item in others { search.reject([item]) }
+    :pick_and_reject_none => search.reject([])
+    :pick_and_reject_again => {
+      remaining = search.remaining()
+      search.reject(
+        others + List
+          .filled_by(search.collection.size, item => item)
+          .filter(item => not remaining.has(item))
+      )
+    }
+  }
+}
+
+test "keeping never wastes two panels in a row on items that are all but ruled out" (
+  seed: Int,
+  panel_size: SmallPanel,
+  how: Report,
+) {
+  var rng = random.new(seed)
+  var search = misled_search(40, Options { ..keeping, panel_size, drafts: 1, seed }, edit rng)
+  wanted = rng.below(40)
+  var was_wasted = false
+  for _ in 0..12 {
+    panel = next_items(search)
+    expect not (was_wasted and is_wasted(search, panel))
+    was_wasted = is_wasted(search, panel)
+
+    nearest =
+      panel.min_by(item => search.collection.distance(wanted, item)) else panic("it's empty")
+    report(
+      edit search,
+      panel,
+      if rng.chance(0.2) { panel[rng.below(panel.size)] } else { nearest },
+      how,
+    )
+  }
+}
+
+test "with keeping, someone who was misled still finds their item, whatever it's like" {
+  seed = each(0..30)
+  var rng = random.new(seed)
+  options = Options { ..keeping, panel_size: each(2, 3), drafts: 1, seed }
+  search = misled_search(300, options, edit rng)
+  expect is_shown(search, rng.below(300), most_panels: 50, rejects: true)
 }
