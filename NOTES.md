@@ -1,7 +1,7 @@
 # Notes
 
 ## Open questions about the spec
-- **What if the latest pick has been rejected?** The ticket that added `keeps_latest_pick` wants it on every panel until another pick replaces it, but SPEC.md says that a rejected item never returns. The rejection wins, and no earlier pick takes its place. So a caller who rejects each whole panel gets nothing from the option, and has to reject just the items that weren't picked.
+None.
 
 ## Rules that must always hold
 1. No pick rules out my item, or my way of judging. Only rejecting an item takes its probability to zero, and only rejecting them all does that to a way.
@@ -13,6 +13,7 @@
 7. I'm warned when my answers fit nothing in the collection under any of the listed ways. If I follow one of them, I'm falsely warned no more often than the false-alarm rate, however unusual my item is and however low that way's starting weight.
 8. With `keeps_latest_pick` on, the item that I picked last is on every panel that's considered, unless I've rejected it (rule 2).
 9. For the same answers, that option makes no difference to my probabilities, favorites or warning. While it has no item to keep, it makes none to my panels.
+10. Keeping never leaves me answering panel after panel of items that are all but ruled out, while a likely one waits. That comes before how much one panel tells.
 
 ## Other rules that a user would notice
 - A rejection is an answer, so undoing that very rejection brings the item back. Nothing else does.
@@ -30,7 +31,7 @@
 - The kept item is the latest pick among the answers that stand, from any panel. Rejecting other items leaves it, undoing a pick brings back the one before, and undoing its rejection keeps it again.
 - A pick of an item that was already rejected still replaces the pick before it, so nothing is kept.
 - The kept item takes one of the panel's places, and the others are chosen to go with it, however unlikely it is. A panel of the caller's own needn't have it.
-- On a panel of two, a kept item that's far from the likely ones may be shown with another unlikely one, since that's what divides them. Only one such panel is considered, whatever `drafts` is.
+- What I saw last is taken from my answers: the latest pick's panel, or items that were rejected since and that no earlier answer named. Only a pick's panel counts as a turn for its items.
 - Every call of `reject` that succeeds is one answer to undo, even if its list is empty or its items were already out.
 - A warning stops nothing, and later answers or an undo can clear it. It also comes when the item is there but the person is much less careful than any of the ways says.
 - A rejection says only "not this one", and doesn't count against the item's neighbors.

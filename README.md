@@ -90,6 +90,8 @@ Each pair of a way and an item has a weight: the way's starting weight, times th
 ## Keeping the latest pick in view
 With `keeps_latest_pick: true`, the item that was picked last stays on every panel until another pick replaces it, so the person has it to hold the new ones against. A pick from a panel of your own counts too. It takes one of the panel's places, in the collection's order as usual, and the others are chosen to go with it. For the same answers, only the panels differ.
 
+**The other places go to likely items,** even if unlikely ones would tell more, as they do beside a far-off pick or one that has look-alikes. An item is likely if it has at least 1/32 of the probability of the best one that isn't kept. Likely items take turns, so that one which was shown and not rejected doesn't keep another waiting. After a panel whose items are all still likely, one place is open to any item, so that a mistake can be corrected. So are any places that there aren't enough likely items for.
+
 **A rejected item is never kept,** and no earlier pick takes its place. So if you reject what people have seen, leave out their pick.
 
 ```stet

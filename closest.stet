@@ -10,6 +10,7 @@ import ./collection
 import ./drafts
 import ./evidence { Evidence, is_slip_at_worst, surprise_of_mean, units_per_bit }
 import ./information { Forecast, are_bounded, mix_in }
+import ./keeping { Keeping }
 import ./person
 import ./tallies { Tally }
 import ./ways { are_usable, check_ways, start_of, starting_surprises }
@@ -427,15 +428,22 @@ pub fn Search.considered_panels(self) -> List<Panel> {
   remaining = @remaining()
   if remaining.is_empty() { return [] }
 
-  probabilities = @probabilities()
+  surprises = @surprises()
+  probabilities = evidence.probabilities(surprises, remaining)
   way_shares = @way_shares()
+  keeping = if @kept_item(remaining) is some(item) {
+    Keeping.of(item, remaining, surprises, @times_shown(), @last_seen(), @options.panel_size)
+  } else {
+    none
+  }
+
   var rng = random.stream(@options.seed, @answers.size)
   proposed = drafts.propose(
     @ways,
     remaining,
     probabilities,
     way_shares,
-    @kept_item(remaining),
+    keeping,
     @options.panel_size,
     @options.drafts,
     edit rng,
@@ -462,6 +470,42 @@ fn Search.kept_item(self, remaining: [Int]) -> Int? {
   }
 
   none
+}
+
+// Returns how many of the picks' panels each item was on.
+fn Search.times_shown(self) -> List<Size> {
+  claim result.size == @collection.size
+
+  var counts = List<Size>.filled(@collection.size, 0)
+  for answer in @answers {
+    :picked(panel, _) = answer else continue
+    for item in panel { counts[item] += 1 }
+  }
+
+  counts
+}
+
+// Returns the last panel's worth of items that the person saw, as far as the answers show. A pick
+// names its panel. A rejection only counts for items that are new, as a caller who rejects a panel
+// without a pick has shown those.
+fn Search.last_seen(self) -> List<Int> {
+  claim every item in result { @collection.has(item) }
+
+  var seen = List<Int>(), was_named = List.filled(@collection.size, false)
+  for answer in @answers {
+    match answer {
+      :picked(panel, _) => {
+        seen.extend(panel)
+        mark(edit was_named, panel)
+      }
+      :rejected(items) => {
+        seen.extend(items.filter(item => not was_named[item]))
+        mark(edit was_named, items)
+      }
+    }
+  }
+
+  copy seen.last_items(@options.panel_size)
 }
 
 // Returns how much the answer to a panel of your own would be expected to tell the search about

@@ -4,6 +4,7 @@
 import random { Rng }
 import ./collection { Collection }
 import ./information { Forecast, are_bounded, mix_in }
+import ./keeping { Keeping }
 import ./person { Person }
 import ./tallies { are_shares }
 import ./ways { Way }
@@ -11,10 +12,6 @@ import ./ways { Way }
 // How many items are tried for a panel, and how many it's judged on, beyond the panel's own size.
 const spare_candidates = 48
 const spare_sample = 320
-
-// Counterweights are sought in this many rings, which reach a little beyond the kept item.
-const ring_count = 20
-const rings_to_kept = 16.0
 
 // Stands in for all of the remaining items.
 type Sample {
@@ -47,13 +44,13 @@ pub fn propose(
   remaining: [Int],
   probabilities: [F64],
   way_shares: [List<F64>],
-  kept: Int?,
+  keeping: Keeping?,
   panel_size: Size,
   count: Size,
   edit rng: Rng,
 ) -> List<List<Int>> {
   proved require can_draw(remaining, probabilities)
-  proved require if kept is some(item) { remaining.has(item) and panel_size > 0 }
+  proved require if keeping is some(kept) { remaining.has(kept.item) and panel_size > 0 }
   proved require ways.size > 0 and every way in ways { way.collection.size == probabilities.size }
   proved require way_shares.size == ways.size and are_shares(way_shares, probabilities.size)
   claim result.size <= max(count, 1)
@@ -62,48 +59,35 @@ pub fn propose(
     panel.size == min(panel_size, remaining.size) and is_choice_from(remaining, panel)
   }
 
-  claim if kept is some(item) {
-    every panel in result { panel.has(item) }
+  claim if keeping is some(kept) {
+    every panel in result { panel.has(kept.item) }
   }
 
   if remaining.size <= panel_size { return [copy remaining] }
 
   (items, shares) = draw(remaining, probabilities, panel_size + spare_sample, edit rng)
-  var candidates = candidates_from(items.first_items(panel_size + spare_candidates), kept)
-
-  // A larger panel needs no counterweight, since its other places can divide the likely items.
-  if kept is some(item) and panel_size == 2 {
-    likely = items[0]
-    way = way_shares.find_max_by(row => row[likely]) else panic("there's always a way")
-    for other in counterweights(ways[way].collection, remaining, likely, item) {
-      invariant is_choice_from(remaining, candidates)
-
-      candidates.push_unique(other)
-    }
-  }
-
+  candidates = candidates_from(items.first_items(panel_size + spare_candidates), keeping)
   views = List.filled_by(ways.size, at => View(ways[at], way_shares[at], items, candidates))
   sample = Sample { probabilities: shares, candidates, views }
 
   // A kept item is the first candidate, and never leaves the first place.
-  first_free = if kept is none { 0 } else { 1 }
+  first_free = if keeping is none { 0 } else { 1 }
 
   // The first draft starts from the items that were drawn first, and the others start at random.
   var lineup = List.filled_by(candidates.size, candidate => candidate), panels = List<List<Int>>()
   for draft in 0..count {
     invariant panels.size <= draft
     invariant sample.are_candidates(lineup)
-    invariant if kept is some(item) {
-      lineup[0] == 0 and every panel in panels { panel.has(item) }
+    invariant if keeping is some(kept) {
+      lineup[0] == 0 and every panel in panels { panel.has(kept.item) }
     }
 
     invariant lineup.size == candidates.size and lineup.all_distinct(candidate => candidate)
 
-    sample.improve(edit lineup, first_free, panel_size)
+    sample.improve(edit lineup, first_free, panel_size, keeping)
     panels.push_unique(sample.items_of(lineup[..panel_size]))
 
-    // With one place to fill, this draft has tried every panel. Stopping pays for the
-    // counterweights.
+    // With one place to fill, this draft has tried every panel.
     if panel_size - first_free == 1 { break }
     rng.shuffle(edit lineup[first_free..])
   }
@@ -111,34 +95,23 @@ pub fn propose(
   panels
 }
 
-// Returns the items to try for a panel, starting with the kept one, whether or not it was drawn.
-fn candidates_from(drawn: [Int], kept: Int?) -> List<Int> {
+// Returns the items to try for a panel. The kept one comes first, and it and the most due are
+// there whether or not they were drawn.
+fn candidates_from(drawn: [Int], keeping: Keeping?) -> List<Int> {
   proved require drawn.all_distinct(item => item)
   claim result.size >= drawn.size and result.all_distinct(item => item)
-  claim every item in result { drawn.has(item) or kept == item }
-  claim if kept is some(item) { result.size > 0 and result[0] == item }
-
-  item = kept else return copy drawn
-  [item] + drawn.filter(other => other != item)
-}
-
-// Beside a kept item that's far from the likely ones, any of those would be picked by everyone, and
-// tell nothing. It takes an item that's about as far off on their other side to divide them. So
-// this draws rings around a likely item, and returns what's farthest from the kept one in each.
-fn counterweights(collection: Collection, remaining: [Int], likely: Int, kept: Int) -> List<Int> {
-  proved require collection.has(likely) and remaining.has(kept)
-  proved require every item in remaining { collection.has(item) }
-  claim every item in result { remaining.has(item) }
-
-  ring_width = collection.distance(likely, kept) / rings_to_kept
-  var farthest = List.filled(ring_count, kept), gaps = List.filled(ring_count, 0.0)
-  for item in remaining {
-    ring = (collection.distance(likely, item) / ring_width).to_int(0, ring_count - 1) else continue
-    gap = collection.distance(kept, item)
-    if gap > gaps[ring] { (farthest[ring], gaps[ring]) = (item, gap) }
+  claim every item in result {
+    drawn.has(item) or keeping?.item == item or keeping?.most_due == item
   }
 
-  farthest
+  claim if keeping is some(kept) {
+    result.size > 0 and result[0] == kept.item and result.has(kept.most_due)
+  }
+
+  kept = keeping else return copy drawn
+  var candidates = [kept.item] + drawn.filter(other => other != kept.item)
+  candidates.push_unique(kept.most_due)
+  candidates
 }
 
 fn View.new(way: Way, shares: [F64], items: [Int], candidates: [Int]) -> View {
@@ -193,19 +166,28 @@ fn draw(
 
 // The lineup holds every candidate, and its first few are the panel. This tries each of the others
 // in each free place on the panel, and keeps the swaps that help.
-fn Sample.improve(self, edit lineup: [Int], first_free: Size, panel_size: Size) {
+fn Sample.improve(self, edit lineup: [Int], first_free: Size, panel_size: Size, keeping: Keeping?) {
   proved require panel_size <= lineup.size and @are_candidates(lineup)
   claim is_permutation(lineup, old lineup)
   claim if 0 < first_free <= panel_size { lineup[0] == (old lineup)[0] }
 
-  var best = @information(lineup[..panel_size])
+  var best = @score(lineup[..panel_size], keeping)
   for place in first_free..panel_size {
     for spare in panel_size..lineup.size {
       lineup.swap(place, spare)
-      bits = @information(lineup[..panel_size])
-      if bits > best { best = bits } else { lineup.swap(place, spare) }
+      score = @score(lineup[..panel_size], keeping)
+      if score > best { best = score } else { lineup.swap(place, spare) }
     }
   }
+}
+
+// Filling the places that are meant for due items comes before telling more.
+fn Sample.score(self, panel: [Int], keeping: Keeping?) -> (Int, F64) {
+  proved require @are_candidates(panel)
+
+  kept = keeping else return (0, @information(panel))
+  due = panel.count(candidate => kept.are_due[@candidates[candidate]])
+  (min(due, kept.due_places), @information(panel))
 }
 
 // Returns the items that these candidates stand for, in the collection's order.

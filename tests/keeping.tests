@@ -157,13 +157,11 @@ fn close_in(edit search: Search, center: Int) {
   }
 }
 
-// Returns the most that a panel tells with the kept item and one of every 20th item.
-fn best_pair_with(search: Search, kept: Int) -> F64 {
-  others = search.remaining().filter(item => item % 20 == 0 and item != kept)
-  others.map(item => search.expected_information([item, kept])).max() else panic("there are some")
+fn is_likely(search: Search, item: Int) -> Bool {
+  32.0 * search.probabilities()[item] >= search.favorites(1)[0].probability
 }
 
-test "a far-off pick gets a companion that divides the likely items, under the way that's likely" {
+test "a far-off pick gets a likely companion, under the way that's likely" {
   size = 3000
   by_order = Way { collection: ruler(size), person: Person {} }
   jumbled = line(List.filled_by(size, item => F64(item * 1237 % size)))
@@ -177,17 +175,17 @@ test "a far-off pick gets a companion that divides the likely items, under the w
 
   panel = search.next_panel() else panic("nothing was rejected")
   expect search.probabilities()[kept] < 1e-6 and panel.items.has(kept)
-  expect panel.information >= 0.9 * best_pair_with(search, kept)
+  expect panel.items.any(item => is_likely(search, item) and (item - 1500).abs() < 50)
 }
 
 test "a far-off pick's companion is never an item that was rejected" {
   var search = Search(ruler(3000), Options { panel_size: 2, keeps_latest_pick: true })
   close_in(edit search, 1500)
   search.pick([1500, 1800], closest: 1800)
-  expect search.next_panel() is some(before) and before.items[0] < 1400
+  expect search.next_panel() is some(before) and 1400 < before.items[0] < 1600
 
-  search.reject(List.filled_by(1400, item => item))
-  expect search.next_panel() is some(after) and after.items[0] >= 1400 and after.items[1] == 1800
+  search.reject(List.filled_by(1600, item => item))
+  expect search.next_panel() is some(after) and after.items[0] >= 1600 and after.items.has(1800)
 }
 
 test "a pick is kept among items that are all alike" {

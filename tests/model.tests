@@ -135,14 +135,27 @@ fn pick_to_keep(answers: [Answer]) -> Int? {
   if are_possible(answers)[latest] { latest } else { none }
 }
 
-// Every panel has the kept item, and one of its other places has the best item for it.
+fn times_shown(answers: [Answer], item: Int) -> Int {
+  answers.count(answer => answer is :picked(panel, _) and panel.has(item))
+}
+
+// Every panel has the kept item, and a likely one. One of its other places has the best item for
+// it, except that a likely item needn't give way to one that's unlikely or was shown more often.
 fn expect_kept(search: Search, lines: [Line], answers: [Answer], kept: Int) {
+  chances = posterior(lines, answers)
+  best = search.remaining().filter(item => item != kept).map(item => chances[item]).max() else 0.0
   for panel in search.considered_panels() {
     expect panel.items.has(kept) and panel.items.is_sorted()
 
     others = panel.items.filter(item => item != kept)
+    expect others.is_empty() or others.any(item => 32.001 * chances[item] >= best)
+
     spares = search.remaining().filter(item => not panel.items.has(item))
     expect others.is_empty() or others.any(out => spares.all(spare => {
+      is_outranked =
+        31.999 * chances[spare] < best or times_shown(answers, spare) > times_shown(answers, out)
+      if is_outranked and 32.001 * chances[out] >= best { return true }
+
       changed = panel.items.map(item => if item == out { spare } else { item })
       expected_gain(lines, answers, changed) <= panel.information + 1e-5
     }))

@@ -27,14 +27,19 @@ fn answer(edit search: Search, panel: [Int], wanted: Int, rejects: Bool) {
   }
 }
 
-fn is_shown(take search: Search, wanted: Int, most_panels: Size, rejects: Bool) -> Bool {
-  for _ in 0..most_panels {
+// Returns the number of the panel that shows the wanted item, unless that's over the limit.
+fn panels_until(wanted: Int, take search: Search, most_panels: Size, rejects: Bool) -> Size? {
+  for number in 1..=most_panels {
     panel = next_items(search)
-    if panel.has(wanted) { return true }
+    if panel.has(wanted) { return number }
     answer(edit search, panel, wanted, rejects)
   }
 
-  false
+  none
+}
+
+fn is_shown(search: Search, wanted: Int, most_panels: Size, rejects: Bool) -> Bool {
+  panels_until(wanted, search, most_panels, rejects) is not none
 }
 
 test "an item that's like the kept one is soon shown" {
@@ -182,10 +187,19 @@ test "keeping never wastes two panels in a row on items that are all but ruled o
   }
 }
 
-test "with keeping, someone who was misled still finds their item, whatever it's like" {
-  seed = each(0..30)
-  var rng = random.new(seed)
-  options = Options { ..keeping, panel_size: each(2, 3), drafts: 1, seed }
-  search = misled_search(300, options, edit rng)
-  expect is_shown(search, rng.below(300), most_panels: 50, rejects: true)
+// Returns how many panels 50 people take between them.
+fn panels_when_misled(options: Options, rejects: Bool) -> Int {
+  List
+    .filled_by(50, seed => {
+      var rng = random.new(seed)
+      search = misled_search(300, Options { ..options, drafts: 1, seed }, edit rng)
+      panels_until(rng.below(300), search, 100, rejects) else panic("search {seed} stalled")
+    })
+    .sum()
+}
+
+test "people who were misled all find their item, and keeping costs them under 50% more panels" {
+  (panel_size, rejects) = (each(2, 3), each(true, false))
+  without = panels_when_misled(Options { panel_size }, rejects)
+  expect 2 * panels_when_misled(Options { ..keeping, panel_size }, rejects) < 3 * without
 }
