@@ -203,3 +203,10 @@ test "people who were misled all find their item, and keeping costs them under 5
   without = panels_when_misled(Options { panel_size }, rejects)
   expect 2 * panels_when_misled(Options { ..keeping, panel_size }, rejects) < 3 * without
 }
+
+test "a mistake in favor of a thousand alike items can be corrected" {
+  options = Options { keeps_latest_pick: each(false, true), seed: each(0..20) }
+  var search = Search(groups(1001, each_has: 1000), options)
+  search.pick([0, 1000], closest: 0)
+  expect is_shown(search, 1000, most_panels: 3, rejects: each(false, true))
+}
