@@ -103,3 +103,28 @@ test "the default options give the panels that they always have" {
     search.pick(shown, shown[0])
   }
 }
+
+// Returns the first four panels for someone who always picks the first item.
+fn first_panels(ways: [List<Int>]) -> List<List<Int>> {
+  var search = Search.from_ways(ways.map(places => Way {
+    collection: Collection.from_features(places.map(place => [F64(place)])),
+    person: Person {},
+  }))
+
+  List.filled_by(4, _ => {
+    shown = search.next_panel()?.items else panic("nothing was rejected")
+    search.pick(shown, shown[0])
+    shown
+  })
+}
+
+test "panels are the ones that they always were if only some of their items are alike" {
+  expect first_panels([List.filled_by(30, item => item / 10)])
+    == [[9, 16, 24, 28], [3, 7, 19, 22], [0, 2, 12, 26], [0, 9, 17, 29]]
+}
+
+test "panels are the ones that they always were if their items are alike in only one way" {
+  crowd = List.filled_by(1001, item => item / 1000)
+  expect first_panels([crowd, List.filled_by(1001, item => item % 1000)])
+    == [[163, 336, 638, 814], [36, 85, 151, 201], [67, 108, 533, 1000], [36, 43, 50, 57]]
+}

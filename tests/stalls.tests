@@ -210,3 +210,51 @@ test "a mistake in favor of a thousand alike items can be corrected" {
   search.pick([0, 1000], closest: 0)
   expect is_shown(search, 1000, most_panels: 3, rejects: each(false, true))
 }
+
+// Makes a crowd of alike items, and then a few others, as features or as a table. In the table, the
+// crowd's items are at distance 0 from each other, but not equally far from the rest.
+fn crowd(size: Size, others: Size, edit rng: Rng) -> Collection {
+  places = List.filled(size, 0.0) + List.filled_by(others, _ => F64(1 + rng.below(9)))
+  if rng.chance(0.5) { return line(places) }
+
+  Collection.from_distances(
+    places.map(from => places.map(to => (from - to).abs() * (1.0 + rng.float())))
+  )
+}
+
+test "two panels in a row are never only alike items, while a different one remains" (
+  seed: Int,
+  panel_size: SmallPanel,
+  keeps_latest_pick: Bool,
+  how: Report,
+) {
+  var rng = random.new(seed)
+  collection = crowd(200, 1 + rng.below(3), edit rng)
+  var search = Search(collection, Options { panel_size, keeps_latest_pick, drafts: 1, seed })
+  for _ in 0..rng.below(4) { search.pick([0, 200], closest: 0) }
+
+  var was_alike = false
+  for _ in 0..8 {
+    panel = next_items(search)
+    is_alike = panel.all(item => item < 200)
+    expect not (was_alike and is_alike and search.remaining().any(item => item >= 200))
+    was_alike = is_alike
+    report(edit search, panel, panel[0], how)
+  }
+}
+
+test "someone who wants an item outside a crowd finds it, despite mistakes" {
+  seed = each(0..20)
+  var rng = random.new(seed)
+  options = Options {
+    panel_size: each(2, 4),
+    keeps_latest_pick: each(false, true),
+    drafts: 1,
+    seed,
+  }
+
+  var search = Search(crowd(400, 3, edit rng), options)
+  wanted = 400 + rng.below(3)
+  for _ in 0..=rng.below(3) { search.pick([0, wanted], closest: 0) }
+  expect is_shown(search, wanted, most_panels: 20, rejects: each(false, true))
+}
