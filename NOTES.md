@@ -14,6 +14,7 @@ None.
 8. With `keeps_latest_pick` on, the item that I picked last is on every panel that's considered, unless I've rejected it (rule 2).
 9. For the same answers, that option makes no difference to my probabilities, favorites or warning. While it has no item to keep, it makes none to my panels.
 10. Keeping never leaves me answering panel after panel of items that are all but ruled out, while a likely one waits. That comes before how much one panel tells.
+11. I'm never offered panel after panel of items that are all alike, while a different one remains.
 
 ## Other rules that a user would notice
 - A rejection is an answer, so undoing that very rejection brings the item back. Nothing else does.
@@ -31,7 +32,7 @@ None.
 - The kept item is the latest pick among the answers that stand, from any panel. Rejecting other items leaves it, undoing a pick brings back the one before, and undoing its rejection keeps it again.
 - A pick of an item that was already rejected still replaces the pick before it, so nothing is kept.
 - The kept item takes one of the panel's places, and the others are chosen to go with it, however unlikely it is. A panel of the caller's own needn't have it.
-- What I saw last is taken from my answers: the latest pick's panel, or items that were rejected since and that no earlier answer named. Only a pick's panel counts as a turn for its items.
+- What I saw last is taken from my answers: the latest pick's panel, unless a later rejection has items that no earlier answer named, and then it's those. Only a pick's panel counts as a turn for its items.
 - Every call of `reject` that succeeds is one answer to undo, even if its list is empty or its items were already out.
 - A warning stops nothing, and later answers or an undo can clear it. It also comes when the item is there but the person is much less careful than any of the ways says.
 - A rejection says only "not this one", and doesn't count against the item's neighbors.

@@ -6,6 +6,7 @@ pub module
 must only panic explicitly
 
 import random
+import ./alike { are_alike, with_outsider }
 import ./collection
 import ./drafts
 import ./evidence { Evidence, is_slip_at_worst, surprise_of_mean, units_per_bit }
@@ -431,8 +432,9 @@ pub fn Search.considered_panels(self) -> List<Panel> {
   surprises = @surprises()
   probabilities = evidence.probabilities(surprises, remaining)
   way_shares = @way_shares()
-  keeping = if @kept_item(remaining) is some(item) {
-    Keeping.of(item, remaining, surprises, @times_shown(), @last_seen(), @options.panel_size)
+  (kept, last_seen) = (@kept_item(remaining), @last_seen())
+  keeping = if kept is some(item) {
+    Keeping.of(item, remaining, surprises, @times_shown(), last_seen, @options.panel_size)
   } else {
     none
   }
@@ -449,10 +451,19 @@ pub fn Search.considered_panels(self) -> List<Panel> {
     edit rng,
   )
 
-  proposed.map(items => Panel {
+  panels = proposed.map(items => Panel {
     items,
     information: @information(items, probabilities, way_shares),
   })
+
+  // Alike items may fill every other panel, so that a large group is still quick to go through.
+  best = panels.max_by(panel => panel.information) else panic("there's always a draft")
+  if are_alike(@ways, best.items + last_seen, best.items)
+      and with_outsider(@ways, best.items, kept, remaining, surprises) is some(items) {
+    return [Panel { items, information: @information(items, probabilities, way_shares) }]
+  }
+
+  panels
 }
 
 // Returns the item that every panel has to have, if there is one. A rejected item never returns, so
@@ -485,9 +496,8 @@ fn Search.times_shown(self) -> List<Size> {
   counts
 }
 
-// Returns the last panel's worth of items that the person saw, as far as the answers show. A pick
-// names its panel. A rejection only counts for items that are new, as a caller who rejects a panel
-// without a pick has shown those.
+// Returns the items that the person saw last, as far as the answers show. That's the latest pick's
+// panel, unless a later rejection has new items, as it does if a panel is rejected without a pick.
 fn Search.last_seen(self) -> List<Int> {
   claim every item in result { @collection.has(item) }
 
@@ -495,17 +505,18 @@ fn Search.last_seen(self) -> List<Int> {
   for answer in @answers {
     match answer {
       :picked(panel, _) => {
-        seen.extend(panel)
+        seen = panel
         mark(edit was_named, panel)
       }
       :rejected(items) => {
-        seen.extend(items.filter(item => not was_named[item]))
+        new_items = items.filter(item => not was_named[item])
+        if not new_items.is_empty() { seen = new_items }
         mark(edit was_named, items)
       }
     }
   }
 
-  copy seen.last_items(@options.panel_size)
+  seen
 }
 
 // Returns how much the answer to a panel of your own would be expected to tell the search about

@@ -216,7 +216,7 @@ test "the warning stays on when the odds are too large for a float" {
   expect search.warning() == :nothing_fits
 }
 
-test "the items that were seen last are the latest pick's panel, and any that are new since" {
+test "the items that were seen last are the latest pick's panel, or a later rejection's new ones" {
   var search = Search(ruler(9), Options { panel_size: 2 })
   expect search.last_seen().is_empty()
   search.pick([0, 1], closest: 0)
@@ -226,5 +226,5 @@ test "the items that were seen last are the latest pick's panel, and any that ar
   expect search.last_seen() == [0, 2] and search.times_shown()[..4] == [2, 1, 1, 0]
 
   search.reject([5, 1])
-  expect search.last_seen() == [2, 5]
+  expect search.last_seen() == [5]
 }
