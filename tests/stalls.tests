@@ -258,3 +258,18 @@ test "someone who wants an item outside a crowd finds it, despite mistakes" {
   for _ in 0..=rng.below(3) { search.pick([0, wanted], closest: 0) }
   expect is_shown(search, wanted, most_panels: 20, rejects: each(false, true))
 }
+
+test "with keeping, a mistake can be corrected if the items are alike in just the person's way" {
+  jumbled = line(List.filled_by(1001, item => F64(387 * item % 1001)))
+  ways =
+    [groups(1001, each_has: 1000), jumbled].map(each => Way { collection: each, person: Person {} })
+  var search = Search.from_ways(ways, Options {
+    ..keeping,
+    panel_size: each(2, 4),
+    drafts: 1,
+    seed: each(0..4),
+  })
+
+  for _ in 0..each(1, 3) { search.pick([0, 1000], closest: 0) }
+  expect is_shown(search, 1000, most_panels: 30, rejects: each(false, true))
+}
