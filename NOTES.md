@@ -1,7 +1,7 @@
 # Notes
 
 ## Open questions about the spec
-None.
+- **With several ways and nothing kept, are items "alike" if they're at distance 0 in only the person's way?** Taken as no, since the panel has to stay as it was unless it has only alike items. So there a large crowd of such items can still hold up the correction of a mistake, as README.md says. With a kept item it can't.
 
 ## Rules that must always hold
 1. No pick rules out my item, or my way of judging. Only rejecting an item takes its probability to zero, and only rejecting them all does that to a way.

@@ -154,7 +154,7 @@ A panel is usually quicker with the option on, as there's one place fewer to fil
 ## The model, and its options
 Someone who wants an item picks each of a panel's items in proportion to 1 / distance^`sharpness`, except that with a chance of `slip_rate` they pick at random. Only ratios of distances matter, so their unit doesn't. Panels are drafted on a sample of the likely items, and the drafts are then compared over the whole collection.
 
-Items that are at distance 0 from each other in every way are *alike*, and a panel of them tells nothing. So if the best draft has only alike items, and those that the person saw last were like them too, one place goes to the likeliest item that differs. That's then the one panel considered.
+Items that are at distance 0 from each other in every way are *alike*, and a panel of them tells nothing. So if the best draft has only alike items, and those that the person saw last were like them too, one place goes to the likeliest item that differs. That's then the one panel considered. While a pick is kept, it's enough that they're alike in the way that's likeliest for the other items.
 
 | Option | Default | |
 |-|-|-|

@@ -6,7 +6,7 @@ pub module
 must only panic explicitly
 
 import random
-import ./alike { are_alike, with_outsider }
+import ./alike { with_outsider }
 import ./collection
 import ./drafts
 import ./evidence { Evidence, is_slip_at_worst, surprise_of_mean, units_per_bit }
@@ -456,14 +456,33 @@ pub fn Search.considered_panels(self) -> List<Panel> {
     information: @information(items, probabilities, way_shares),
   })
 
-  // Alike items may fill every other panel, so that a large group is still quick to go through.
   best = panels.max_by(panel => panel.information) else panic("there's always a draft")
-  if are_alike(@ways, best.items + last_seen, best.items)
-      and with_outsider(@ways, best.items, kept, remaining, surprises) is some(items) {
-    return [Panel { items, information: @information(items, probabilities, way_shares) }]
+  items = @varied(best.items, last_seen, kept, remaining, surprises) else return panels
+  [Panel { items, information: @information(items, probabilities, way_shares) }]
+}
+
+// Returns a panel to offer in place of one whose items are alike. With nothing kept, that means
+// alike in every way, since callers rely on getting the other panels that they always have.
+fn Search.varied(
+  self,
+  panel: [Int],
+  last_seen: [Int],
+  kept: Int?,
+  remaining: [Int],
+  surprises: [Int],
+) -> List<Int>? {
+  // Beside a kept item, one way is enough if it's the likeliest. The kept item is left out of that,
+  // since picking it from a crowd again and again makes it fit the ways in which it stands out.
+  if kept is some(item) and @ways.size > 1 and remaining.size > 1 {
+    others = remaining.filter(other => other != item)
+    way = tallies.way_surprises(@tallies, @collection.size, others)
+        .find_min_by(surprise => surprise)
+      else panic("there's always a way")
+    varied = with_outsider(@ways[way..way + 1], panel, last_seen, kept, remaining, surprises)
+    if varied is not none { return varied }
   }
 
-  panels
+  with_outsider(@ways, panel, last_seen, kept, remaining, surprises)
 }
 
 // Returns the item that every panel has to have, if there is one. A rejected item never returns, so

@@ -271,5 +271,5 @@ test "with keeping, a mistake can be corrected if the items are alike in just th
   })
 
   for _ in 0..each(1, 3) { search.pick([0, 1000], closest: 0) }
-  expect is_shown(search, 1000, most_panels: 30, rejects: each(false, true))
+  expect is_shown(search, 1000, most_panels: 3, rejects: each(false, true))
 }
