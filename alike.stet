@@ -4,9 +4,21 @@
 
 import ./ways { Way }
 
-// If a panel's items are alike in all of these ways, this gives the least likely one's place to the
-// likeliest item that differs. It returns none if there's no such item, or if the person has just
-// seen one, so a crowd may fill every other panel and is still quick to go through.
+// Whether a panel's items and those that the person saw last are alike in all of these ways. So a
+// crowd may fill every other panel, and is still quick to go through.
+pub fn is_crowded(ways: [Way], panel: [Int], last_seen: [Int]) -> Bool {
+  proved require every way in ways {
+    are_items(panel, way.collection.size) and are_items(last_seen, way.collection.size)
+  }
+
+  claim result == (are_alike(ways, panel, panel) and are_alike(ways, last_seen, panel))
+
+  panel.all(item => is_like_all(ways, item, panel))
+    and last_seen.all(item => is_like_all(ways, item, panel))
+}
+
+// Gives the least likely item's place on a crowded panel to the likeliest item that differs. It
+// returns none if the panel isn't crowded, or no item differs.
 pub fn with_outsider(
   ways: [Way],
   panel: [Int],
@@ -15,18 +27,119 @@ pub fn with_outsider(
   remaining: [Int],
   surprises: [Int],
 ) -> List<Int>? {
-  if not panel.all(item => is_like_all(ways, item, panel)) { return none }
-  if not last_seen.all(item => is_like_all(ways, item, panel)) { return none }
+  proved require every way in ways { way.collection.size == surprises.size }
+  proved require are_items(last_seen, surprises.size) and are_items(remaining, surprises.size)
+  proved require panel.all_distinct(item => item) and every item in panel { remaining.has(item) }
+  claim if result is some(items) { is_variant(items, panel, kept, remaining, surprises) }
+  claim if result is not none { are_alike(ways, last_seen, panel) }
 
-  leaving = try panel.filter(item => kept != item).max_by(item => surprises[item])
-  staying = panel.filter(item => item != leaving)
-  outsiders = remaining.filter(item => not is_like_all(ways, item, staying))
-  outsider = try outsiders.min_by(item => surprises[item])
-  (staying + [outsider]).sorted()
+  if not is_crowded(ways, panel, last_seen) { return none }
+
+  leaving = try least_likely(panel, kept, surprises)
+  staying = without(panel, leaving)
+  outsider = try likeliest_outsider(ways, staying, remaining, surprises)
+  prove not panel.has(outsider)
+  prove remaining.has(outsider) and every item in staying { remaining.has(item) }
+  items = with_item(staying, outsider)
+  prove every item in items { remaining.has(item) }
+  prove if panel.size > 2 {
+    (kept != staying[0] and items.has(staying[0]) and surprises[staying[0]] <= surprises[leaving])
+      or (kept != staying[1]
+        and items.has(staying[1])
+        and surprises[staying[1]] <= surprises[leaving])
+  }
+
+  items
+}
+
+fn least_likely(panel: [Int], kept: Int?, surprises: [Int]) -> Int? {
+  proved require are_items(panel, surprises.size)
+  claim if result is some(least) {
+    panel.has(least)
+      and kept != least
+      and every item in panel { kept == item or surprises[item] <= surprises[least] }
+  }
+
+  panel.filter(item => kept != item).max_by(item => surprises[item])
+}
+
+fn likeliest_outsider(ways: [Way], crowd: [Int], remaining: [Int], surprises: [Int]) -> Int? {
+  proved require every way in ways { way.collection.size == surprises.size }
+  proved require are_items(crowd, surprises.size) and are_items(remaining, surprises.size)
+  claim if result is some(outsider) {
+    remaining.has(outsider) and any item in crowd { not is_like(ways, outsider, item) }
+  }
+
+  remaining.filter(item => not is_like_all(ways, item, crowd)).min_by(item => surprises[item])
+}
+
+fn without(items: [Int], leaving: Int) -> List<Int> {
+  proved require items.all_distinct(item => item) and items.has(leaving)
+  claim result.size == items.size - 1 and result.all_distinct(item => item)
+  claim every item in result { items.has(item) and item != leaving }
+  claim every item in items { result.has(item) or item == leaving }
+
+  var staying = copy items
+  staying.remove(items.find(leaving) else never)
+  staying
+}
+
+// Returns these items and one more, in the collection's order.
+fn with_item(items: [Int], extra: Int) -> List<Int> {
+  proved require items.all_distinct(item => item) and not items.has(extra)
+  claim result.size == items.size + 1 and result.all_distinct(item => item)
+  claim every item in result { items.has(item) or item == extra }
+  claim every item in items { result.has(item) }
+
+  (items + [extra]).sorted()
 }
 
 fn is_like_all(ways: [Way], item: Int, others: [Int]) -> Bool {
+  proved require every way in ways {
+    way.collection.has(item) and are_items(others, way.collection.size)
+  }
+
+  claim result == every other in others { is_like(ways, item, other) }
+
   others.all(other => ways.all(way => {
     way.collection.distance(item, other) == 0.0 and way.collection.distance(other, item) == 0.0
   }))
+}
+
+// Whether these items could be offered in place of a panel. They have its kept item, and unless
+// that leaves just one place, another that's as likely as any that it had.
+pub spec fn is_variant(
+  items: [Int],
+  panel: [Int],
+  kept: Int?,
+  remaining: [Int],
+  surprises: [Int],
+) -> Bool {
+  items.size == panel.size
+    and items.all_distinct(item => item)
+    and (every item in items { remaining.has(item) })
+    and every item in panel {
+      if kept == item {
+        items.has(item)
+      } else {
+        panel.size <= 2
+          or any other in items { kept != other and surprises[other] <= surprises[item] }
+      }
+    }
+}
+
+pub spec fn are_alike(ways: [Way], items: [Int], others: [Int]) -> Bool {
+  every item in items {
+    every other in others { is_like(ways, item, other) }
+  }
+}
+
+spec fn is_like(ways: [Way], a: Int, b: Int) -> Bool {
+  every way in ways {
+    way.collection.distance(a, b) == 0.0 and way.collection.distance(b, a) == 0.0
+  }
+}
+
+pub spec fn are_items(items: [Int], size: Int) -> Bool {
+  every item in items { 0 <= item < size }
 }

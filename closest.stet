@@ -6,7 +6,7 @@ pub module
 must only panic explicitly
 
 import random
-import ./alike { with_outsider }
+import ./alike { are_items, is_crowded, is_variant, with_outsider }
 import ./collection
 import ./drafts
 import ./evidence { Evidence, is_slip_at_worst, surprise_of_mean, units_per_bit }
@@ -408,7 +408,7 @@ pub fn Search.warning(self) -> Warning? {
 pub fn Search.next_panel(self) -> Panel? {
   claim (result is none) == @remaining().is_empty()
   claim if result is some(panel) { @may_offer(panel.items) and @has_kept_item(panel.items) }
-  claim if result is some(panel) and @options.panel_size > 2 { @has_likely_companion(panel.items) }
+  claim if result is some(panel) { @has_likely_companion(panel.items, @last_seen()) }
   claim if result is some(panel) {
     (any other in @considered_panels() { identical(other, panel) })
       and every other in @considered_panels() { other.information <= panel.information }
@@ -422,6 +422,7 @@ pub fn Search.considered_panels(self) -> List<Panel> {
   claim result.is_empty() == @remaining().is_empty()
   claim every panel in result { @may_offer(panel.items) }
   claim every panel in result { @has_kept_item(panel.items) }
+  claim every panel in result { @has_likely_companion(panel.items, @last_seen()) }
   claim every panel in result {
     identical(panel.information, @information(panel.items, @probabilities(), @way_shares()))
   }
@@ -429,16 +430,10 @@ pub fn Search.considered_panels(self) -> List<Panel> {
   remaining = @remaining()
   if remaining.is_empty() { return [] }
 
-  surprises = @surprises()
-  probabilities = evidence.probabilities(surprises, remaining)
+  probabilities = @probabilities()
   way_shares = @way_shares()
   (kept, last_seen) = (@kept_item(remaining), @last_seen())
-  keeping = if kept is some(item) {
-    Keeping.of(item, remaining, surprises, @times_shown(), last_seen, @options.panel_size)
-  } else {
-    none
-  }
-
+  keeping = @keeping(kept, remaining, last_seen)
   var rng = random.stream(@options.seed, @answers.size)
   proposed = drafts.propose(
     @ways,
@@ -456,33 +451,52 @@ pub fn Search.considered_panels(self) -> List<Panel> {
     information: @information(items, probabilities, way_shares),
   })
 
-  best = panels.max_by(panel => panel.information) else panic("there's always a draft")
-  items = @varied(best.items, last_seen, kept, remaining, surprises) else return panels
+  prove every items in proposed { @has_kept_item(items) }
+  prove every items in proposed { @has_likely_companion(items, last_seen) }
+  best = panels.max_by(panel => panel.information) else never
+  items = @varied(best.items, last_seen, kept, remaining) else return panels
   [Panel { items, information: @information(items, probabilities, way_shares) }]
 }
 
 // Returns a panel to offer in place of one whose items are alike. With nothing kept, that means
 // alike in every way, since callers rely on getting the other panels that they always have.
-fn Search.varied(
-  self,
-  panel: [Int],
-  last_seen: [Int],
-  kept: Int?,
-  remaining: [Int],
-  surprises: [Int],
-) -> List<Int>? {
-  // Beside a kept item, one way is enough if it's the likeliest. The kept item is left out of that,
-  // since picking it from a crowd again and again makes it fit the ways in which it stands out.
-  if kept is some(item) and @ways.size > 1 and remaining.size > 1 {
-    others = remaining.filter(other => other != item)
-    way = tallies.way_surprises(@tallies, @collection.size, others)
-        .find_min_by(surprise => surprise)
-      else panic("there's always a way")
-    varied = with_outsider(@ways[way..way + 1], panel, last_seen, kept, remaining, surprises)
-    if varied is not none { return varied }
+fn Search.varied(self, panel: [Int], last_seen: [Int], kept: Int?, remaining: [Int]) -> List<Int>? {
+  proved require remaining == @remaining() and are_items(last_seen, @collection.size)
+  proved require @may_offer(panel)
+    and @has_kept_item(panel)
+    and @has_likely_companion(panel, last_seen)
+  proved require every item: Int { (kept == item) == @keeps(item) }
+  claim if result is some(items) { @may_offer(items) and @has_kept_item(items) }
+  claim if result is some(items) { @has_likely_companion(items, last_seen) }
+
+  // This is the usual case, and it needs no pass over the collection.
+  if panel.size == remaining.size or not @ways.any(way => is_crowded([way], panel, last_seen)) {
+    return none
   }
 
-  with_outsider(@ways, panel, last_seen, kept, remaining, surprises)
+  // Beside a kept item, one way is enough if it's the likeliest. The kept item is left out of that,
+  // since picking it from a crowd again and again makes it fit the ways in which it stands out.
+  surprises = @surprises()
+  if kept is some(item) and @likeliest_way(remaining.filter(other => other != item)) is some(way) {
+    varied = with_outsider([@ways[way]], panel, last_seen, kept, remaining, surprises)
+    if varied is some(items) {
+      proof variant_has_likely_companion(self, way, panel, items, last_seen, kept, surprises)
+      return items
+    }
+  }
+
+  items = try with_outsider(@ways, panel, last_seen, kept, remaining, surprises)
+  proof variant_has_likely_companion(self, 0, panel, items, last_seen, kept, surprises)
+  items
+}
+
+// Returns the way that's likeliest if one of these items is wanted.
+fn Search.likeliest_way(self, items: [Int]) -> Int? {
+  proved require are_items(items, @collection.size)
+  claim if result is some(way) { 0 <= way < @ways.size }
+
+  if items.is_empty() { return none }
+  tallies.way_surprises(@tallies, @collection.size, items).find_min_by(surprise => surprise)
 }
 
 // Returns the item that every panel has to have, if there is one. A rejected item never returns, so
@@ -502,14 +516,46 @@ fn Search.kept_item(self, remaining: [Int]) -> Int? {
   none
 }
 
+// Returns what the panels need beside the kept item, if there is one and it isn't all that remains.
+fn Search.keeping(self, kept: Int?, remaining: [Int], last_seen: [Int]) -> Keeping? {
+  proved require remaining == @remaining() and are_items(last_seen, @collection.size)
+  proved require if kept is some(item) { remaining.has(item) }
+  claim if kept is not none and remaining.size > 1 { result is not none }
+  claim if result is some(keeping) {
+    kept == keeping.item and keeping.fits(remaining, @collection.size)
+  }
+
+  claim if result is some(keeping) {
+    every item, is_due in keeping.are_due {
+      if is_due { item != keeping.item and @is_likely(item, keeping.item) }
+    }
+  }
+
+  claim if result is some(keeping) and @needs_likely_item(keeping.item, last_seen) {
+    keeping.due_places > 0
+  }
+
+  item = try kept
+  prove remaining.size < 2 or remaining[0] != item or remaining[1] != item
+  Keeping.of(item, remaining, @surprises(), @times_shown(), last_seen, @options.panel_size)
+}
+
 // Returns how many of the picks' panels each item was on.
 fn Search.times_shown(self) -> List<Size> {
   claim result.size == @collection.size
 
   var counts = List<Size>.filled(@collection.size, 0)
-  for answer in @answers {
+  for at, answer in @answers {
+    invariant every count in counts { count <= at }
+
     :picked(panel, _) = answer else continue
-    for item in panel { counts[item] += 1 }
+    for place, item in panel {
+      invariant every other, count in counts {
+        count <= at + if panel[..place].has(other) { 1 } else { 0 }
+      }
+
+      counts[item] += 1
+    }
   }
 
   counts
@@ -619,6 +665,37 @@ pub proof fn ties_are_kept(search: Search, a: Int, b: Int) {
   }
 
   claim search.surprise(a) == search.surprise(b)
+}
+
+// On a panel of two, an outsider only takes the likely item's place when that isn't needed.
+proof fn variant_has_likely_companion(
+  search: Search,
+  way: Int,
+  panel: [Int],
+  items: [Int],
+  last_seen: [Int],
+  kept: Int?,
+  surprises: [Int],
+) {
+  require 0 <= way < search.ways.size, surprises.size == search.collection.size
+  require every item, surprise in surprises { surprise == search.surprise(item) }
+  require every item: Int { (kept == item) == search.keeps(item) }
+  require search.may_offer(panel),
+    search.has_kept_item(panel),
+    are_items(last_seen, search.collection.size)
+  require search.has_likely_companion(panel, last_seen),
+    is_variant(items, panel, kept, search.remaining(), surprises)
+  require every seen in last_seen {
+    every item in panel { search.ways[way].collection.distance(seen, item) == 0.0 }
+  }
+
+  require panel.size == search.options.panel_size
+  claim search.has_likely_companion(items, last_seen)
+
+  if kept is some(item) {
+    prove panel.has(item)
+    prove if search.needs_likely_item(item, last_seen) { panel.size > 2 }
+  }
 }
 
 // So undo never takes back more than was added.
@@ -732,13 +809,22 @@ pub spec fn Search.has_kept_item(self, panel: [Int]) -> Bool {
   }
 }
 
-// Whether a panel shows a likely item beside the kept one, if one is kept and any other remains.
-pub spec fn Search.has_likely_companion(self, panel: [Int]) -> Bool {
+// Whether a panel shows a likely item beside the kept one, if it has to.
+pub spec fn Search.has_likely_companion(self, panel: [Int], last_seen: [Int]) -> Bool {
   every kept: Int {
-    if @keeps(kept) and @remaining().size > 1 {
+    if @keeps(kept) and @remaining().size > 1 and @needs_likely_item(kept, last_seen) {
       any item in panel { item != kept and @is_likely(item, kept) }
     }
   }
+}
+
+// A panel of two has to if the person has just seen an unlikely item, unless what they saw was all
+// like the kept item in some way. A larger panel always has to.
+pub spec fn Search.needs_likely_item(self, kept: Int, last_seen: [Int]) -> Bool {
+  @options.panel_size > 2
+    or ((any seen in last_seen { not @is_likely(seen, kept) }) and every way in @ways {
+      any seen in last_seen { way.collection.distance(seen, kept) != 0.0 }
+    })
 }
 
 // Whether no remaining item but the kept one weighs over 2^5 times as much as this one.

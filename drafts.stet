@@ -50,7 +50,10 @@ pub fn propose(
   edit rng: Rng,
 ) -> List<List<Int>> {
   proved require can_draw(remaining, probabilities)
-  proved require if keeping is some(kept) { remaining.has(kept.item) and panel_size > 0 }
+  proved require if keeping is some(kept) {
+    remaining.has(kept.item) and panel_size > 1 and kept.fits(remaining, probabilities.size)
+  }
+
   proved require ways.size > 0 and every way in ways { way.collection.size == probabilities.size }
   proved require way_shares.size == ways.size and are_shares(way_shares, probabilities.size)
   claim result.size <= max(count, 1)
@@ -61,6 +64,12 @@ pub fn propose(
 
   claim if keeping is some(kept) {
     every panel in result { panel.has(kept.item) }
+  }
+
+  claim if keeping is some(kept) and kept.due_places > 0 {
+    every panel in result {
+      any item in panel { kept.are_due[item] }
+    }
   }
 
   if remaining.size <= panel_size { return [copy remaining] }
@@ -75,12 +84,22 @@ pub fn propose(
 
   // The first draft starts from the items that were drawn first, and the others start at random.
   var lineup = List.filled_by(candidates.size, candidate => candidate), panels = List<List<Int>>()
+  spec first_lineup = lineup
+  prove if keeping is some(kept) { sample.has_due(first_lineup, kept) }
   for draft in 0..count {
     invariant panels.size <= draft
     invariant sample.are_candidates(lineup)
     invariant if keeping is some(kept) {
       lineup[0] == 0 and every panel in panels { panel.has(kept.item) }
     }
+
+    invariant if keeping is some(kept) and kept.due_places > 0 {
+      every panel in panels {
+        any item in panel { kept.are_due[item] }
+      }
+    }
+
+    invariant is_permutation(lineup, first_lineup)
 
     invariant lineup.size == candidates.size and lineup.all_distinct(candidate => candidate)
 
@@ -168,12 +187,32 @@ fn draw(
 // in each free place on the panel, and keeps the swaps that help.
 fn Sample.improve(self, edit lineup: [Int], first_free: Size, panel_size: Size, keeping: Keeping?) {
   proved require panel_size <= lineup.size and @are_candidates(lineup)
+  proved require @fits(keeping)
   claim is_permutation(lineup, old lineup)
+  claim if keeping is some(kept)
+      and kept.due_places > 0
+      and first_free < panel_size
+      and @has_due(old lineup, kept) {
+    @has_due(lineup[..panel_size], kept)
+  }
+
   claim if 0 < first_free <= panel_size { lineup[0] == (old lineup)[0] }
 
   var best = @score(lineup[..panel_size], keeping)
   for place in first_free..panel_size {
+    invariant if keeping is some(kept) and kept.due_places > 0 {
+      (best.0 > 0) == @has_due(lineup[..panel_size], kept)
+        and best.0 >= 0
+        and (best.0 > 0 or place == first_free or not @has_due(lineup, kept))
+    }
+
     for spare in panel_size..lineup.size {
+      invariant if keeping is some(kept) and kept.due_places > 0 {
+        (best.0 > 0) == @has_due(lineup[..panel_size], kept)
+          and best.0 >= 0
+          and (best.0 > 0 or not @has_due(lineup[..spare], kept))
+      }
+
       lineup.swap(place, spare)
       score = @score(lineup[..panel_size], keeping)
       if score > best { best = score } else { lineup.swap(place, spare) }
@@ -183,7 +222,10 @@ fn Sample.improve(self, edit lineup: [Int], first_free: Size, panel_size: Size, 
 
 // Filling the places that are meant for due items comes before telling more.
 fn Sample.score(self, panel: [Int], keeping: Keeping?) -> (Int, F64) {
-  proved require @are_candidates(panel)
+  proved require @are_candidates(panel) and @fits(keeping)
+  claim if keeping is some(kept) and kept.due_places > 0 {
+    result.0 >= 0 and (result.0 > 0) == @has_due(panel, kept)
+  }
 
   kept = keeping else return (0, @information(panel))
   due = panel.count(candidate => kept.are_due[@candidates[candidate]])
@@ -250,6 +292,16 @@ spec fn are_probabilities(values: [F64]) -> Bool {
 
 spec fn Sample.are_candidates(self, lineup: [Int]) -> Bool {
   every candidate in lineup { 0 <= candidate < @candidates.size }
+}
+
+spec fn Sample.fits(self, keeping: Keeping?) -> Bool {
+  if keeping is some(kept) {
+    every item in @candidates { 0 <= item < kept.are_due.size }
+  }
+}
+
+spec fn Sample.has_due(self, lineup: [Int], keeping: Keeping) -> Bool {
+  any candidate in lineup { keeping.are_due[@candidates[candidate]] }
 }
 
 spec fn View.fits(self, item_count: Int, candidate_count: Int) -> Bool {

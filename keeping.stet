@@ -30,6 +30,28 @@ pub fn Keeping.of(
   last_seen: [Int],
   panel_size: Size,
 ) -> Keeping? {
+  proved require times_shown.size == surprises.size
+    and every surprise in surprises { surprise >= 0 }
+  proved require every item in remaining { 0 <= item < surprises.size }
+  proved require every item in last_seen { 0 <= item < surprises.size }
+  claim (result is none) == every item in remaining { item == kept }
+  claim if result is some(keeping) {
+    keeping.item == kept and keeping.fits(remaining, surprises.size)
+  }
+
+  claim if result is some(keeping) {
+    every item, is_due in keeping.are_due {
+      if is_due { item != kept and is_likely(item, kept, remaining, surprises) }
+    }
+  }
+
+  claim if result is some(keeping)
+      and (panel_size > 2
+        or (panel_size == 2
+          and any item in last_seen { not is_likely(item, kept, remaining, surprises) })) {
+    keeping.due_places > 0
+  }
+
   others = remaining.filter(item => item != kept)
   least = try others.map(item => surprises[item]).min()
   are_likely = surprises.map(surprise => surprise - least <= likely_margin)
@@ -39,7 +61,7 @@ pub fn Keeping.of(
   most_due = others
       .filter(item => are_likely[item])
       .min_by(item => F64(surprises[item] - least) / F64(units_per_bit) + F64(times_shown[item]))
-    else panic("the likeliest item is likely")
+    else never
   are_due = List.filled_by(surprises.size, item => {
     item != kept and are_likely[item] and times_shown[item] <= times_shown[most_due]
   })
@@ -48,4 +70,17 @@ pub fn Keeping.of(
   // item, unless the person has just seen an unlikely one.
   open_places = if last_seen.all(item => are_likely[item]) { 1 } else { 0 }
   Keeping { item: kept, are_due, most_due, due_places: panel_size - 1 - open_places }
+}
+
+pub spec fn is_likely(item: Int, kept: Int, remaining: [Int], surprises: [Int]) -> Bool {
+  every other in remaining {
+    other == kept or surprises[item] <= surprises[other] + likely_margin
+  }
+}
+
+pub spec fn Keeping.fits(self, remaining: [Int], size: Int) -> Bool {
+  @are_due.size == size
+    and remaining.has(@most_due)
+    and 0 <= @most_due < size
+    and @are_due[@most_due]
 }
