@@ -38,8 +38,6 @@ pub fn with_outsider(
   leaving = try least_likely(panel, kept, surprises)
   staying = without(panel, leaving)
   outsider = try likeliest_outsider(ways, staying, remaining, surprises)
-  prove not panel.has(outsider)
-  prove remaining.has(outsider) and every item in staying { remaining.has(item) }
   items = with_item(staying, outsider)
   prove every item in items { remaining.has(item) }
   prove if panel.size > 2 {

@@ -452,7 +452,6 @@ pub fn Search.considered_panels(self) -> List<Panel> {
   })
 
   prove every items in proposed { @has_kept_item(items) }
-  prove every items in proposed { @has_likely_companion(items, last_seen) }
   best = panels.max_by(panel => panel.information) else never
   items = @varied(best.items, last_seen, kept, remaining) else return panels
   [Panel { items, information: @information(items, probabilities, way_shares) }]

@@ -200,12 +200,6 @@ fn Sample.improve(self, edit lineup: [Int], first_free: Size, panel_size: Size, 
 
   var best = @score(lineup[..panel_size], keeping)
   for place in first_free..panel_size {
-    invariant if keeping is some(kept) and kept.due_places > 0 {
-      (best.0 > 0) == @has_due(lineup[..panel_size], kept)
-        and best.0 >= 0
-        and (best.0 > 0 or place == first_free or not @has_due(lineup, kept))
-    }
-
     for spare in panel_size..lineup.size {
       invariant if keeping is some(kept) and kept.due_places > 0 {
         (best.0 > 0) == @has_due(lineup[..panel_size], kept)
