@@ -31,7 +31,11 @@ pub fn with_outsider(
   proved require are_items(last_seen, surprises.size) and are_items(remaining, surprises.size)
   proved require panel.all_distinct(item => item) and every item in panel { remaining.has(item) }
   claim if result is some(items) { is_variant(items, panel, kept, remaining, surprises) }
-  claim if result is not none { are_alike(ways, last_seen, panel) }
+  claim if result is not none and kept is some(item) and panel.has(item) {
+    every way in ways {
+      every seen in last_seen { way.collection.distance(seen, item) == 0.0 }
+    }
+  }
 
   if not is_crowded(ways, panel, last_seen) { return none }
 
@@ -126,7 +130,7 @@ pub spec fn is_variant(
     }
 }
 
-pub spec fn are_alike(ways: [Way], items: [Int], others: [Int]) -> Bool {
+spec fn are_alike(ways: [Way], items: [Int], others: [Int]) -> Bool {
   every item in items {
     every other in others { is_like(ways, item, other) }
   }

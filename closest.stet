@@ -479,13 +479,16 @@ fn Search.varied(self, panel: [Int], last_seen: [Int], kept: Int?, remaining: [I
   if kept is some(item) and @likeliest_way(remaining.filter(other => other != item)) is some(way) {
     varied = with_outsider([@ways[way]], panel, last_seen, kept, remaining, surprises)
     if varied is some(items) {
-      proof variant_has_likely_companion(self, way, panel, items, last_seen, kept, surprises)
+      proof variant_is_good_company(self, way, panel, items, last_seen, item, surprises)
       return items
     }
   }
 
   items = try with_outsider(@ways, panel, last_seen, kept, remaining, surprises)
-  proof variant_has_likely_companion(self, 0, panel, items, last_seen, kept, surprises)
+  if kept is some(item) {
+    proof variant_is_good_company(self, 0, panel, items, last_seen, item, surprises)
+  }
+
   items
 }
 
@@ -667,33 +670,32 @@ pub proof fn ties_are_kept(search: Search, a: Int, b: Int) {
 }
 
 // On a panel of two, an outsider only takes the likely item's place when that isn't needed.
-proof fn variant_has_likely_companion(
+proof fn variant_is_good_company(
   search: Search,
   way: Int,
   panel: [Int],
   items: [Int],
   last_seen: [Int],
-  kept: Int?,
+  kept: Int,
   surprises: [Int],
 ) {
   require 0 <= way < search.ways.size, surprises.size == search.collection.size
   require every item, surprise in surprises { surprise == search.surprise(item) }
-  require every item: Int { (kept == item) == search.keeps(item) }
-  require search.may_offer(panel),
-    search.has_kept_item(panel),
-    are_items(last_seen, search.collection.size)
-  require search.has_likely_companion(panel, last_seen),
-    is_variant(items, panel, kept, search.remaining(), surprises)
-  require every seen in last_seen {
-    every item in panel { search.ways[way].collection.distance(seen, item) == 0.0 }
-  }
+  require panel.has(kept), panel.size == search.options.panel_size
+  require are_items(panel, surprises.size), are_items(last_seen, surprises.size)
+  require are_items(search.remaining(), surprises.size)
+  require is_variant(items, panel, kept, search.remaining(), surprises)
+  require every seen in last_seen { search.ways[way].collection.distance(seen, kept) == 0.0 }
+  require search.is_good_company(panel, kept, last_seen)
+  claim search.is_good_company(items, kept, last_seen)
 
-  require panel.size == search.options.panel_size
-  claim search.has_likely_companion(items, last_seen)
-
-  if kept is some(item) {
-    prove panel.has(item)
-    prove if search.needs_likely_item(item, last_seen) { panel.size > 2 }
+  // A program that imports the package can't prove the claim without these steps.
+  if search.needs_likely_item(kept, last_seen) {
+    prove panel.size > 2
+    likely = panel.first_where(item => item != kept and search.is_likely(item, kept)) else never
+    heavier =
+      items.first_where(item => item != kept and surprises[item] <= surprises[likely]) else never
+    prove items.has(heavier) and heavier != kept and search.is_likely(heavier, kept)
   }
 }
 
@@ -811,14 +813,18 @@ pub spec fn Search.has_kept_item(self, panel: [Int]) -> Bool {
 // Whether a panel shows a likely item beside the kept one, if it has to.
 pub spec fn Search.has_likely_companion(self, panel: [Int], last_seen: [Int]) -> Bool {
   every kept: Int {
-    if @keeps(kept) and @remaining().size > 1 and @needs_likely_item(kept, last_seen) {
-      any item in panel { item != kept and @is_likely(item, kept) }
-    }
+    if @keeps(kept) and @remaining().size > 1 { @is_good_company(panel, kept, last_seen) }
   }
 }
 
-// A panel of two has to if the person has just seen an unlikely item, unless what they saw was all
-// like the kept item in some way. A larger panel always has to.
+pub spec fn Search.is_good_company(self, panel: [Int], kept: Int, last_seen: [Int]) -> Bool {
+  if @needs_likely_item(kept, last_seen) {
+    any item in panel { item != kept and @is_likely(item, kept) }
+  }
+}
+
+// A panel of two needs one if the person has just seen an unlikely item, unless what they saw was
+// all like the kept item in some way. A larger panel always does.
 pub spec fn Search.needs_likely_item(self, kept: Int, last_seen: [Int]) -> Bool {
   @options.panel_size > 2
     or ((any seen in last_seen { not @is_likely(seen, kept) }) and every way in @ways {
