@@ -48,6 +48,16 @@ stet prove
 stet run src/main.stet > output.txt
 grep -x "It's shade 70." output.txt
 
+# Someone whose shade isn't among 1,000 has to be told so within 40 panels.
+cp src/main.stet example.txt
+is_told() {
+  sed -e 's/filled_by(100,/filled_by(1000,/' -e 's/panel.items.has(70)/panel.items.is_empty()/' \
+    -e "s/shades.distance(70, item)/(F64(item) - $1).abs()/" example.txt > src/main.stet
+  stet run src/main.stet | head -n 41 | tail -n 1 | grep "^Giving up: the answers don't fit"
+}
+
+is_told 700.3
+
 # The fourth never picks, so it leaves out code that the package's claims mention.
 cat > src/main.stet <<'END'
 import local/closest { Collection, Search }
