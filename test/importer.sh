@@ -48,7 +48,8 @@ stet prove
 stet run src/main.stet > output.txt
 grep -x "It's shade 70." output.txt
 
-# Someone whose shade isn't among 1,000 has to be told so within 40 panels.
+# Someone whose shade isn't among 1,000 has to be told so within 40 panels, whether it's between two
+# of them, just halfway, or beyond either end.
 cp src/main.stet example.txt
 is_told() {
   sed -e 's/filled_by(100,/filled_by(1000,/' -e 's/panel.items.has(70)/panel.items.is_empty()/' \
@@ -56,7 +57,7 @@ is_told() {
   stet run src/main.stet | head -n 41 | tail -n 1 | grep "^Giving up: the answers don't fit"
 }
 
-is_told 700.3
+for shade in 700.3 12.5 333.99 "(-40.0)" 5000.0; do is_told "$shade"; done
 
 # The fourth never picks, so it leaves out code that the package's claims mention.
 cat > src/main.stet <<'END'
