@@ -94,6 +94,8 @@ With `keeps_latest_pick: true`, the item that was picked last stays on every pan
 
 **A rejected item is never kept,** and no earlier pick takes its place. So if you reject what people have seen, leave out their pick.
 
+**But a pick that's never rejected can hold off the warning for good.** If the item is missing, its nearest neighbor wins every panel and fits the answers, so the person goes through the whole collection and is left with a wrong favorite at 100%. So **reject the pick too once it's a favorite above 90%,** if the person has said that it isn't their item. With 1,000 shades and one that's missing, this example then gives up after about 11 panels.
+
 ```stet
 import local/closest { Collection, Options, Search }
 
@@ -113,8 +115,13 @@ fn main() {
     search.pick(panel.items, closest: picked)
     search.reject(panel.items.filter(item => item != picked))
 
-    // A pick that's all that remains would be offered forever.
-    if panel.items.size == 1 { break }
+    // The pick isn't their shade either. If it stayed, it would hide that nothing else fits.
+    if search.probabilities()[picked] > 0.9 { search.reject([picked]) }
+
+    if search.warning() is some(warning) {
+      Console.print("Giving up: {warning}.")
+      return
+    }
   }
 }
 ```
