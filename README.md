@@ -200,7 +200,7 @@ Each figure is from 100 simulated searches among 500 random items with six featu
 | With one of slip rate 0.25 and sharpness 4 | 100 of 100 | 37 |
 | With the careless one | 63 of 100 | 94 |
 
-**Time and memory** grow at most about in proportion to the number of ways. A search keeps 16 bytes for each pair of a way and an item, besides the collections, which ways can share. These are from bench/main.stet, where each way has its own collection.
+**Time and memory** grow at most about in proportion to the number of ways, **but for a panel's time that only holds up to a few dozen.** For 2,000 items of 8 features, a panel took 0.13 s with 10 ways and 0.4 s with 30, but 2 to 3 s with 100, 13 s with 300, and from 44 to 92 s in different runs with 1,000. A search keeps 16 bytes for each pair of a way and an item, besides the collections, which ways can share. These are from bench/main.stet, where each way has its own collection.
 
 | Ways | 1 | 2 | 4 | 8 |
 |-|-|-|-|-|
