@@ -1,7 +1,7 @@
 # Notes
 
 ## Open questions about the spec
-- **With several ways and nothing kept, are items "alike" if they're at distance 0 in only the person's way?** Taken as no, since the panel has to stay as it was unless it has only alike items. So there a large crowd of such items can still hold up the correction of a mistake, as README.md says. With a kept item it can't.
+- **With several ways and nothing kept, are items "alike" if they're at distance 0 in only the person's way?** Taken as no, since the panel has to stay as it was unless it has only alike items. So there a large crowd of such items can still hold up the correction of a mistake, as README.md says. With a kept item, being alike in the likeliest way is enough.
 
 ## Rules that must always hold
 1. No pick rules out my item, or my way of judging. Only rejecting an item takes its probability to zero, and only rejecting them all does that to a way.
@@ -14,7 +14,7 @@
 8. With `keeps_latest_pick` on, the item that I picked last is on every panel that's considered, unless I've rejected it (rule 2).
 9. For the same answers, that option makes no difference to my probabilities, favorites or warning. While it has no item to keep, it makes none to my panels.
 10. Keeping never leaves me answering panel after panel of items that are all but ruled out, while a likely one waits. That comes before how much one panel tells.
-11. I'm never offered panel after panel of items that are all alike, while a different one remains.
+11. I'm never offered panel after panel of items that are alike in every way, while a different one remains.
 
 ## Other rules that a user would notice
 - A rejection is an answer, so undoing that very rejection brings the item back. Nothing else does.

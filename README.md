@@ -90,7 +90,7 @@ Each pair of a way and an item has a weight: the way's starting weight, times th
 ## Keeping the latest pick in view
 With `keeps_latest_pick: true`, the item that was picked last stays on every panel until another pick replaces it, so the person has it to hold the new ones against. A pick from a panel of your own counts too. It takes one of the panel's places, in the collection's order as usual, and the others are chosen to go with it. For the same answers, only the panels differ.
 
-**The other places go to likely items,** even if unlikely ones would tell more, as they do beside a far-off pick or one that has look-alikes. An item is likely if it has at least 1/32 of the probability of the best one that isn't kept. Likely items take turns, so that one which was shown and not rejected doesn't keep another waiting. After a panel whose items are all still likely, one place is open to any item, so that a mistake can be corrected. So are any places that there aren't enough likely items for.
+**The other places go to likely items,** even if unlikely ones would tell more, as they do beside a far-off pick or one that has look-alikes. An item is likely if it has at least 1/32 of the probability of the best one that isn't kept. Likely items take turns, so that one which was shown and not rejected doesn't keep another waiting. After a panel whose items are all still likely, one place is open to any item, so that a mistake can be corrected. So are any places that the drafts have too few likely items for. A panel may therefore tell far less than the best one with the kept item would.
 
 **A rejected item is never kept,** and no earlier pick takes its place. So if you reject what people have seen, leave out their pick.
 
@@ -126,18 +126,24 @@ fn main() {
 }
 ```
 
-**With the default panel of 4, a search takes about half a panel more,** and with a panel of 2 about four more. Each figure here is the mean of 500 simulated searches among 500 random items with six features, for the default `person`. bench/keeping.stet repeats them.
+**With the default panel of 4, a search takes under one panel more,** and with a panel of 2 about four more. Each figure here is the mean of 500 simulated searches among 500 random items with six features, for the default `person`. bench/keeping.stet repeats them.
 
 | `panel_size` | 2 | 3 | 4 | 6 |
 |-|-|-|-|-|
 | Panels until a favorite is above 90%, with the option off | 22.5 | 14.4 | 11.1 | 8.0 |
-| With it on | 26.8 | 15.3 | 11.5 | 8.2 |
+| With it on | 26.9 | 15.6 | 11.7 | 8.5 |
 | Panels until the item is shown, with the option off | 14.5 | 9.1 | 7.0 | 5.4 |
-| With it on | 18.1 | 10.6 | 7.7 | 5.8 |
+| With it on | 18.1 | 10.5 | 7.9 | 5.9 |
 
-In the first two rows nothing is rejected, and that favorite was right in 92% to 97% of searches, with the option on or off. In the last two, each panel is rejected, but for a kept pick.
+In the first two rows nothing is rejected, and that favorite was right in 92% to 96% of searches, with the option on or off. In the last two, each panel is rejected, but for a kept pick.
 
-A panel is usually quicker with the option on, as there's one place fewer to fill. A panel of 4 took 22 ms in place of 30 for 1,000 items, and 420 ms in place of 680 for a million. The exception is a panel of 2 with `drafts: 1`, which took 10% to 30% longer for 100,000 items or more. That's because a panel of 2 also looks through the whole collection for a companion. If the kept item is far from the likely ones, it takes another unlikely item, on their far side, to divide them.
+A panel is usually quicker with the option on, as there's one place fewer to fill. A panel of 4 took 18 ms in place of 24 for 1,000 items, and 340 ms in place of 570 for a million. The exception is a panel of 2 with `drafts: 1`, which took about 10% longer for a million items, and 25% longer for 200,000 with four ways.
+
+## Items that are alike
+Items that are at distance 0 from each other in every way are *alike*, and a panel of them tells nothing. So if the best draft has only alike items, and those that the person saw last were like them too, one place goes to the likeliest item that differs. That's then the one panel considered, and it lets the person correct a mistake. While a pick is kept, it's enough that they're alike in the way that's likeliest for the other items. Two limits are left.
+
+- **Picks can't separate alike items, so they have to be shown one by one,** and every other panel spends a place on something else. A panel of 4 goes through 3.5 of them on average, or 2.5 beside a kept pick. A panel of 2 with a kept pick takes two panels for each. Among five groups of 200, with the option off and each panel rejected, an item was shown after a mean of 35 panels.
+- **With several ways and nothing kept, items that are alike in only the person's way can still fill panel after panel.** After a mistake in favor of 1,000 such items, the one that differed took about 200 panels to appear. With `keeps_latest_pick` it took 2.
 
 ## Calls
 | Call | What it does |
@@ -160,8 +166,6 @@ A panel is usually quicker with the option on, as there's one place fewer to fil
 
 ## The model, and its options
 Someone who wants an item picks each of a panel's items in proportion to 1 / distance^`sharpness`, except that with a chance of `slip_rate` they pick at random. Only ratios of distances matter, so their unit doesn't. Panels are drafted on a sample of the likely items, and the drafts are then compared over the whole collection.
-
-Items that are at distance 0 from each other in every way are *alike*, and a panel of them tells nothing. So if the best draft has only alike items, and those that the person saw last were like them too, one place goes to the likeliest item that differs. That's then the one panel considered. While a pick is kept, it's enough that they're alike in the way that's likeliest for the other items.
 
 | Option | Default | |
 |-|-|-|
@@ -210,7 +214,7 @@ Each figure is from 100 simulated searches among 500 random items with six featu
 | The program's peak memory, for that million | 180 MB | 240 MB | 410 MB | 750 MB |
 
 ## What's proved
-These hold for any number of ways. **None of them says that a search finds the item.** That's only tested, and REVIEWS.md has a case where it doesn't, with `keeps_latest_pick` and panels of 2.
+These hold for any number of ways. **None of them says that a search finds the item.** That's only tested.
 
 Several rules speak of weights. Each pair of a way and an item has one, which every pick multiplies by a chance. An item's weight is the mean of its pairs', and a way's is the mean of its pairs' whose item remains. Each pick and each mean is rounded by about 2 parts in 10^8, so items whose weights are that close may tie.
 
@@ -223,7 +227,8 @@ Several rules speak of weights. Each pair of a way and an item has one, which ev
 - **Undoing a pick or a rejection restores the whole search exactly.** Two searches with the same ways, options and answers are the same, whatever was undone along the way.
 - **A panel has no repeats,** and is as full as the remaining items allow.
 - **The offered panel is the best of those considered,** by its figure for expected information, which is never negative or NaN. There may be just one to consider, and that any of them is a good panel is only tested.
-- **With `keeps_latest_pick`, the latest pick is on the offered panel and on every one considered,** unless it's rejected. That the other places go well with it, and that the panels are unchanged while nothing is kept, is only tested.
+- **With `keeps_latest_pick`, the latest pick is on the offered panel and on every one considered,** unless it's rejected. That the panels are unchanged while nothing is kept is only tested.
+- **Beside a kept item, a panel of 3 or more always has a likely one,** if any other remains. That's one with at least 1/32 of the weight of each remaining item but the kept one. So does a panel of 2 if the person has just seen an item that isn't likely, unless all that they saw was at distance 0 from the kept item in some way. Working out what they saw last is only tested, and so is how the other places are filled.
 - **For the same answers, that option changes no probability, favorite or warning.**
 - **The favorites are the remaining items with the most weight,** best first, each once and with its own probability. Items that tie under every way have the same weight, and ties go to the earlier item.
 - **The warning is `:all_rejected` exactly when no item remains.** Otherwise it's `:nothing_fits` exactly when the odds of guessing reach 1 / `false_alarm_rate` under every way. The odds of guessing are how many times likelier the picks are from the guesser described above, for the remaining item that fits best. That they ever get so high, and the rate of false alarms, are only tested.
@@ -248,9 +253,11 @@ Undo also checks that it takes back only what was added, but that's proved to pa
 - A list of one way gives exactly a plain search's probabilities, panels and warnings.
 - The drafts follow every way at its present probability, and the caller's `person`, `seed` and `drafts`, and read a table that isn't symmetric the right way round.
 - With one way, on a few collections of 16, the offered panel is within 2% of the best of all panels. In two searches of 1,200 items, where drafts are judged on a sample, it's within 10% of a panel found by trying every item in every place, and within 2% on average. With more features it can fall further short: trials with 12 and 64 found gaps of about 6% on average, and up to 13%.
-- Those two searches meet the same limits with the latest pick kept, against panels that have it too. On a line of 3,000 items, a panel of 2 with a very unlikely pick is within 10% of the best found among every 20th item. In trials with up to 8 features, such pairs averaged 87% to 100% of the best, and the worst had 44%.
-- With `keeps_latest_pick` off, one search's panels are those recorded before the option existed. With it on and nothing to keep, they're the same as with it off.
+- Those two searches meet the same limits with the latest pick kept, against panels that have it too.
+- With the latest pick kept, no two panels in a row have only items that are all but ruled out while a likely one waits, whether the caller picks, rejects or does both. An item is soon shown when it's like the kept one, in every way or just the person's, and after a far-off pick. People who were misled at first find their item, with or without rejections.
+- With one way, no two panels in a row have only a crowd's alike items while a different one remains, and someone who wants that one finds it despite mistakes.
+- With `keeps_latest_pick` off, three searches' panels are those that were recorded from earlier versions, two of them among items that are partly alike. With it on and nothing to keep, they're the same as with it off.
 - False alarms stay within their rate, over every way that the first 6 to 12 picks can go: on a collection of 2, for each item in collections of 6 and 9, for an item that's unlike 100 others, and for someone who follows a way whose starting weight is as low as 1e-200. On all but the first, that includes people who reject the panel, the favorite, or the item that's farthest from theirs.
 - Simulated people who reject each panel that lacks their item find it, or are warned when it's missing. With three ways, the search finds their item, and can learn their way.
 - Straight-line distances are worked out correctly, and each refusal gives the right reason.
-- A program that imports the package passes `stet prove`, and the examples above find their items. The first ends if there's a tie.
+- A program that imports the package passes `stet prove`, and the examples above find their items. The first ends if there's a tie, and the third at a warning if the item is missing.
