@@ -1,13 +1,4 @@
-import ./helpers { are_near }
-
-// Makes a collection of items at these positions on a line.
-fn line(positions: [F64]) -> Collection { Collection.from_features(positions.map(x => [x])) }
-
-fn ruler(size: Size) -> Collection { line(List.filled_by(size, item => F64(item))) }
-
-fn favorite_items(search: Search, count: Size) -> List<Int> {
-  search.favorites(count).map(favorite => favorite.item)
-}
+import ./helpers { are_near, favorite_items, line, next_items, ruler }
 
 test "the default options are the ones in README.md" {
   person = Person { slip_rate: 0.1, sharpness: 6 }
@@ -130,8 +121,6 @@ test "even a very unlikely item counts toward a panel's information" {
   expected = search.probabilities()[1] * 0.9 * F64(19).log2()
   expect (search.expected_information([0, 1]) / expected).is_near(1.0, 1e-4)
 }
-
-fn next_items(search: Search) -> List<Int> { search.next_panel()?.items else [] }
 
 test "a panel takes one item from each cluster" {
   clusters = line(List.filled_by(1000, item => F64(item / 250 * 10_000 + item)))

@@ -1,4 +1,4 @@
-import ./helpers { are_near }
+import ./helpers { are_near, line }
 
 fn chances_at(person: Person, distances: [F64]) -> List<F64> {
   var values = copy distances
@@ -19,9 +19,9 @@ test "the wanted item is only passed over by a slip, or for its twin" {
 }
 
 test "chances are read from the wanted item's distances, in the panel's order" {
-  line = Collection.from_features([[0.0], [3.0], [9.0]])
+  items = line([0.0, 3.0, 9.0])
   var chances = [0.0, 0.0]
-  Person { slip_rate: 0.2, sharpness: 2 }.fill_chances(edit chances, line, [2, 0], wanted: 1)
+  Person { slip_rate: 0.2, sharpness: 2 }.fill_chances(edit chances, items, [2, 0], wanted: 1)
   expect are_near(chances, [0.26, 0.74])
 }
 

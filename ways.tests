@@ -1,6 +1,7 @@
+import ./helpers { ruler }
+
 fn way_of(size: Size, starting_weight: F64 = 1.0) -> Way {
-  collection = Collection.from_features(List.filled_by(size, item => [F64(item)]))
-  Way { collection, person: Person {}, starting_weight }
+  Way { collection: ruler(size), person: Person {}, starting_weight }
 }
 
 fn surprises_of(weights: [F64]) -> List<Int> {

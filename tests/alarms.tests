@@ -3,6 +3,7 @@
 
 import closest { Collection, FalseAlarmRate, Options, PanelSize, Person, Search, Way }
 import random
+import ../helpers { next_items }
 
 const slip_rate = 0.2
 const sharpness = 3
@@ -36,7 +37,7 @@ fn chance_of_warning(search: Search, wanted: Int, habit: Habit, panels_left: Int
   if search.warning() is not none { return 1.0 }
   if panels_left == 0 { return 0.0 }
 
-  panel = search.next_panel()?.items else panic("the wanted item is never rejected")
+  panel = next_items(search)
   var total = 0.0
   for place, chance in chances(search.ways[search.ways.size - 1], panel, wanted) {
     var next = copy search

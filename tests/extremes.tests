@@ -1,6 +1,7 @@
 // Runs searches with odd collections and options, and checks what must hold for all of them.
 
 import closest { Collection, FalseAlarmRate, Options, Person, Search, Way }
+import ../helpers { favorite_items, line, next_items }
 
 type Finite = F64 where it.is_finite()
 type SmallPanel = Int where 2 <= it <= 6
@@ -38,7 +39,7 @@ test "a table with the smallest and largest distances can be searched" {
   rows: List<List<F64>> = [[0.0, near, far], [far, -0.0, far], [near, near, 0.0]]
   var search = Search(Collection.from_distances(rows), Options { panel_size: 2 })
   search.pick([1, 2], closest: 2)
-  expect search.favorites(3).map(favorite => favorite.item) == [2, 0, 1]
+  expect favorite_items(search, 3) == [2, 0, 1]
   expect search.next_panel() is some(panel) and 0.0 < panel.information < 1.0
 }
 
@@ -48,8 +49,7 @@ type Item = Int where 0 <= it < 5
 type Step = pick(place: u8) | reject(Item) | undo
 
 fn OddWay.way(self) -> Way {
-  collection = Collection.from_features(@positions.map(x => [F64(x)]))
-  Way { collection, person: @person, starting_weight: @weight }
+  Way { collection: line(@positions.map(x => F64(x))), person: @person, starting_weight: @weight }
 }
 
 fn apply(edit search: Search, step: Step, panel: [Int]) {
@@ -61,7 +61,9 @@ fn apply(edit search: Search, step: Step, panel: [Int]) {
 }
 
 // Any panel will do once every item has been rejected.
-fn next_items(search: Search) -> List<Int> { search.next_panel()?.items else [0, 1] }
+fn panel_to_answer(search: Search) -> List<Int> {
+  if search.remaining().is_empty() { [0, 1] } else { next_items(search) }
+}
 
 test "any ways stay possible, and warn exactly when each would alone" (
   odd_ways: [OddWay; 3],
@@ -74,7 +76,7 @@ test "any ways stay possible, and warn exactly when each would alone" (
   var alone = ways.map(way => Search(way.collection, Options { ..options, person: way.person }))
 
   for step in steps {
-    panel = next_items(search)
+    panel = panel_to_answer(search)
     apply(edit search, step, panel)
     for edit other in alone { apply(edit other, step, panel) }
 
@@ -100,7 +102,7 @@ test "a list of one way is exactly a plain search, whatever its weight and the o
   var plain = Search(odd.way().collection, Options { ..options, person: odd.person })
 
   for step in steps {
-    panel = next_items(plain)
+    panel = panel_to_answer(plain)
     apply(edit listed, step, panel)
     apply(edit plain, step, panel)
 
@@ -124,7 +126,7 @@ test "keeping the latest pick changes nothing but the panels, in any search" (
   var keeping = Search.from_ways(ways, Options { ..options, keeps_latest_pick: true })
 
   for step in steps {
-    panel = next_items(keeping)
+    panel = panel_to_answer(keeping)
     apply(edit plain, step, panel)
     apply(edit keeping, step, panel)
 

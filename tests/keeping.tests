@@ -1,22 +1,13 @@
 // Searches that keep the latest pick on the next panel, mostly among six items on a line.
 
-import closest { Collection, Options, PanelSize, Person, Search, Way }
-import ../helpers { are_near }
+import closest { Options, PanelSize, Person, Search, Way }
+import ../helpers { are_near, expect_offer, line, replayed, ruler }
 
 const person = Person { slip_rate: 0.2, sharpness: 2 }
 const positions = [0.0, 1.0, 3.0, 7.0, 12.0, 20.0]
 
-fn line(places: [F64]) -> Collection { Collection.from_features(places.map(x => [x])) }
-
-fn ruler(size: Size) -> Collection { line(List.filled_by(size, item => F64(item))) }
-
 fn six_items(keeps_latest_pick: Bool = true, panel_size: PanelSize = 2) -> Search {
   Search(line(positions), Options { panel_size, person, keeps_latest_pick })
-}
-
-fn expect_offer(search: Search, items: [Int], bits: F64) {
-  panel = search.next_panel() else panic("some items remain")
-  expect panel.items == items and panel.information.is_near(bits, 1e-6)
 }
 
 fn always_shows(search: Search, item: Int) -> Bool {
@@ -26,15 +17,7 @@ fn always_shows(search: Search, item: Int) -> Bool {
 
 // Returns a search with the same answers, and the option off.
 fn without_keeping(search: Search) -> Search {
-  var plain = Search.from_ways(search.ways, Options { ..search.options, keeps_latest_pick: false })
-  for answer in search.answers {
-    match answer {
-      :picked(panel, closest) => plain.pick(panel, closest)
-      :rejected(items) => plain.reject(items)
-    }
-  }
-
-  plain
+  replayed(search, Options { ..search.options, keeps_latest_pick: false })
 }
 
 fn keeps_nothing(search: Search) -> Bool {

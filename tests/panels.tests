@@ -2,6 +2,7 @@
 
 import closest { Collection, DraftCount, Options, Panel, Person, Search, Way }
 import random { Rng }
+import ../helpers { line, next_items }
 
 const size = 12
 
@@ -99,7 +100,7 @@ test "the default options give the panels that they always have" {
   var search = Search(points)
   for panels in recorded {
     expect search.considered_panels()[..2].map(panel => panel.items) == panels
-    shown = search.next_panel()?.items else panic("nothing was rejected")
+    shown = next_items(search)
     search.pick(shown, shown[0])
   }
 }
@@ -107,12 +108,12 @@ test "the default options give the panels that they always have" {
 // Returns the first four panels for someone who always picks the first item.
 fn first_panels(ways: [List<Int>]) -> List<List<Int>> {
   var search = Search.from_ways(ways.map(places => Way {
-    collection: Collection.from_features(places.map(place => [F64(place)])),
+    collection: line(places.map(place => F64(place))),
     person: Person {},
   }))
 
   List.filled_by(4, _ => {
-    shown = search.next_panel()?.items else panic("nothing was rejected")
+    shown = next_items(search)
     search.pick(shown, shown[0])
     shown
   })

@@ -2,6 +2,7 @@
 
 import closest { Collection, Options, Person, Search, Way }
 import random { Rng }
+import ../helpers { next_items }
 
 const size = 100
 const searches = 20
@@ -24,7 +25,7 @@ fn look(seed: Int, is_present: Bool) -> Outcome {
 
   var search = Search(Collection.from_features(points), Options { seed, drafts: 2 })
   for panels in 1..=15 {
-    shown = search.next_panel()?.items else panic("15 panels can't use up the items")
+    shown = next_items(search)
     if shown.any(item => points[item] == wanted) { return Outcome { is_found: true, panels } }
 
     nearest = shown.min_by(item => squared_distance(points[item], wanted)) else panic("it has 4")
@@ -57,7 +58,7 @@ test "someone who wants the one unusual item, and never slips, finds it with no 
 
   var search = Search(points, Options { drafts: 2 })
   for _ in 0..20 {
-    shown = search.next_panel()?.items else panic("20 panels can't use up the items")
+    shown = next_items(search)
     if shown.has(wanted) { return }
 
     nearest = shown.min_by(item => points.distance(wanted, item)) else panic("it has 4")
@@ -90,7 +91,7 @@ test "a search learns which axis someone minds most, as well as their item" {
 
   var search = Search.from_ways(ways, Options { drafts: 2 })
   for _ in 0..10 {
-    shown = search.next_panel()?.items else panic("nothing was rejected")
+    shown = next_items(search)
     pick_nearest(edit search, shown, ways[theirs], wanted)
   }
 

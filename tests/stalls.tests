@@ -3,19 +3,14 @@
 
 import closest { Collection, Options, Person, Search, Way }
 import random { Rng }
+import ../helpers { line, next_items }
 
 const keeping = Options { keeps_latest_pick: true }
 const keeping_pairs = Options { keeps_latest_pick: true, panel_size: 2 }
 
-fn line(places: [F64]) -> Collection { Collection.from_features(places.map(x => [x])) }
-
 // Puts the items at 0, 1, 2 and so on, with this many at each place.
 fn groups(size: Size, each_has: Int) -> Collection {
   line(List.filled_by(size, item => F64(item / each_has)))
-}
-
-fn next_items(search: Search) -> List<Int> {
-  search.next_panel()?.items else panic("some items remain")
 }
 
 // Someone who rejects leaves out a pick that's to be kept.

@@ -1,12 +1,12 @@
 // Searches with several ways of judging, mostly among three items on a line.
 
 import closest { Collection, Options, Person, Search, Way }
-import ../helpers { are_near }
+import ../helpers { are_near, favorite_items, line, replayed }
 
 const person = Person { slip_rate: 0.2, sharpness: 1 }
 
 fn way_at(positions: [F64], starting_weight: F64 = 1.0) -> Way {
-  Way { collection: Collection.from_features(positions.map(x => [x])), person, starting_weight }
+  Way { collection: line(positions), person, starting_weight }
 }
 
 fn way_a(starting_weight: F64 = 1.0) -> Way { way_at([0.0, 1.0, 3.0], starting_weight) }
@@ -29,10 +29,6 @@ fn expect_ways(search: Search, expected: [F64]) {
   expect are_near(search.way_probabilities(), expected, 1e-6)
 }
 
-fn favorite_items(search: Search) -> List<Int> {
-  search.favorites(search.collection.size).map(favorite => favorite.item)
-}
-
 test "picks update the probabilities, whether a way has features or a table" {
   var search = Search.from_ways([way_a(), each(way_b(), way_b_as_table())])
   expect_items(search, [0.333333, 0.333333, 0.333333])
@@ -45,7 +41,7 @@ test "picks update the probabilities, whether a way has features or a table" {
   pick(edit search, 1)
   expect_items(search, [0.261261, 0.729730, 0.009009])
   expect_ways(search, [0.590090, 0.409910])
-  expect favorite_items(search) == [1, 0, 2]
+  expect favorite_items(search, 3) == [1, 0, 2]
 }
 
 test "rejections hold under every way, and undo restores everything" {
@@ -126,14 +122,7 @@ test "a search is resumed from its ways, options and answers" {
   search.reject([1])
   pick(edit search, 2)
 
-  var resumed = Search.from_ways(search.ways, search.options)
-  for answer in search.answers {
-    match answer {
-      :picked(panel, closest) => resumed.pick(panel, closest)
-      :rejected(items) => resumed.reject(items)
-    }
-  }
-
+  resumed = replayed(search, search.options)
   expect resumed == search and resumed.way_probabilities() == search.way_probabilities()
 }
 
@@ -146,7 +135,7 @@ test "items that tie under every way stay tied, in the collection's order" {
 
   pick(edit search, 1, times: each(1, 7, 1000))
   expect search.probabilities()[0] == search.probabilities()[3]
-  expect favorite_items(search) == [1, 0, 3, 2]
+  expect favorite_items(search, 4) == [1, 0, 3, 2]
 }
 
 test "items that are too unlikely for a float rank by their weight over all the ways" {
@@ -154,7 +143,7 @@ test "items that are too unlikely for a float rank by their weight over all the 
   var search = Search.from_ways([way_at([9.0, 1.0, 3.0, 9.0]), way_at([3.5, 1.0, 3.0, 9.0])])
   pick(edit search, 1, times: 2000)
   expect search.probabilities()[0] == search.probabilities()[3]
-  expect favorite_items(search) == [1, 3, 0, 2]
+  expect favorite_items(search, 4) == [1, 3, 0, 2]
 }
 
 // Returns whether there's a warning after each of these picks, once all but one item is rejected.
