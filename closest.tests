@@ -1,4 +1,5 @@
-import ./helpers { are_near, favorite_items, line, next_items, ruler }
+import ./helpers { are_near, favorite_items, line, ruler }
+import ./tests/simulated { next_items }
 
 test "the default options are the ones in README.md" {
   person = Person { slip_rate: 0.1, sharpness: 6 }

@@ -21,10 +21,6 @@ pub fn favorite_items(search: Search, count: Size) -> List<Int> {
   search.favorites(count).map(favorite => favorite.item)
 }
 
-pub fn next_items(search: Search) -> List<Int> {
-  search.next_panel()?.items else panic("some items remain")
-}
-
 pub fn expect_offer(search: Search, items: [Int], bits: F64) {
   panel = search.next_panel() else panic("some items remain")
   expect panel.items == items and panel.information.is_near(bits, 1e-6)

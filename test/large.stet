@@ -4,6 +4,7 @@
 
 import closest { Collection, Options, Person, Search, Way }
 import random { Rng }
+import ../tests/simulated { next_items }
 
 const size = 100_000
 const most_panels = 20
@@ -14,7 +15,7 @@ fn random_points(edit rng: Rng) -> Collection {
 
 fn is_found(take search: Search, theirs: Collection, wanted: Int) -> Bool {
   for _ in 0..most_panels {
-    shown = search.next_panel()?.items else panic("nothing was rejected")
+    shown = next_items(search)
     if search.options.keeps_latest_pick and search.answers.last() is some(:picked(_, latest)) {
       if not shown.has(latest) { panic("the latest pick wasn't kept") }
     }

@@ -3,7 +3,7 @@
 
 import closest { Collection, FalseAlarmRate, Options, PanelSize, Person, Search, Way }
 import random
-import ../helpers { next_items }
+import ./simulated { next_items }
 
 const slip_rate = 0.2
 const sharpness = 3

@@ -1,7 +1,8 @@
 // Runs searches with odd collections and options, and checks what must hold for all of them.
 
 import closest { Collection, FalseAlarmRate, Options, Person, Search, Way }
-import ../helpers { favorite_items, line, next_items }
+import ../helpers { favorite_items, line }
+import ./simulated { next_items }
 
 type Finite = F64 where it.is_finite()
 type SmallPanel = Int where 2 <= it <= 6

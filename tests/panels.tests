@@ -2,7 +2,8 @@
 
 import closest { Collection, DraftCount, Options, Panel, Person, Search, Way }
 import random { Rng }
-import ../helpers { line, next_items }
+import ../helpers { line }
+import ./simulated { next_items }
 
 const size = 12
 

@@ -2,7 +2,7 @@
 
 import closest { Collection, Options, Person, Search, Way }
 import random { Rng }
-import ../helpers { next_items }
+import ./simulated { answer, next_items }
 
 const size = 100
 const searches = 20
@@ -61,9 +61,7 @@ test "someone who wants the one unusual item, and never slips, finds it with no 
     shown = next_items(search)
     if shown.has(wanted) { return }
 
-    nearest = shown.min_by(item => points.distance(wanted, item)) else panic("it has 4")
-    search.pick(shown, nearest)
-    search.reject(shown)
+    answer(edit search, shown, wanted, rejects: true)
     expect search.warning() is none
   }
 

@@ -3,7 +3,8 @@
 
 import closest { Collection, Options, Person, Search, Way }
 import random { Rng }
-import ../helpers { line, next_items }
+import ../helpers { line }
+import ./simulated { answer, next_items, panels_until }
 
 const keeping = Options { keeps_latest_pick: true }
 const keeping_pairs = Options { keeps_latest_pick: true, panel_size: 2 }
@@ -11,26 +12,6 @@ const keeping_pairs = Options { keeps_latest_pick: true, panel_size: 2 }
 // Puts the items at 0, 1, 2 and so on, with this many at each place.
 fn groups(size: Size, each_has: Int) -> Collection {
   line(List.filled_by(size, item => F64(item / each_has)))
-}
-
-// Someone who rejects leaves out a pick that's to be kept.
-fn answer(edit search: Search, panel: [Int], wanted: Int, rejects: Bool) {
-  picked = panel.min_by(item => search.collection.distance(wanted, item)) else panic("it's empty")
-  search.pick(panel, picked)
-  if rejects {
-    search.reject(panel.filter(item => item != picked or not search.options.keeps_latest_pick))
-  }
-}
-
-// Returns the number of the panel that shows the wanted item, unless that's over the limit.
-fn panels_until(wanted: Int, take search: Search, most_panels: Size, rejects: Bool) -> Size? {
-  for number in 1..=most_panels {
-    panel = next_items(search)
-    if panel.has(wanted) { return number }
-    answer(edit search, panel, wanted, rejects)
-  }
-
-  none
 }
 
 fn is_shown(search: Search, wanted: Int, most_panels: Size, rejects: Bool) -> Bool {
