@@ -3,6 +3,7 @@
 
 import closest { Collection, FalseAlarmRate, Options, PanelSize, Person, Search, Way }
 import random
+import ../helpers { ruler }
 import ./simulated { next_items }
 
 const slip_rate = 0.2
@@ -66,6 +67,13 @@ fn search_among(
     false_alarm_rate,
     drafts: 1,
   })
+}
+
+test "someone who follows the model gets a false alarm no more often than the rate allows" {
+  false_alarm_rate = each(0.05, 0.3)
+  search = Search(ruler(2), Options { false_alarm_rate })
+  chance = chance_of_warning(search, wanted: each(0, 1), habit: :no_items, panels_left: 12)
+  expect 0.0 < chance <= false_alarm_rate
 }
 
 test "false alarms stay within their rate for each item, whatever someone's habit of rejecting" {

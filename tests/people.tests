@@ -103,26 +103,3 @@ test "a search learns which axis someone minds most, as well as their item" {
 
   expect search.way_probabilities().find_max_by(probability => probability) == theirs
 }
-
-// Returns the chance of a warning within this many more picks, by trying every pick. Each item has
-// a share: the chance that it's wanted, and that the picks so far were made.
-fn chance_of_warning(search: Search, shares: [F64], picks_left: Int) -> F64 {
-  if search.warning() is not none { return shares.sum() }
-  if picks_left == 0 { return 0.0 }
-
-  var total = 0.0
-  for picked in 0..2 {
-    var next = copy search
-    next.pick([0, 1], picked)
-    next_shares = List.filled_by(2, item => shares[item] * if item == picked { 0.95 } else { 0.05 })
-    total += chance_of_warning(next, next_shares, picks_left - 1)
-  }
-
-  total
-}
-
-test "someone who follows the model gets a false alarm no more often than the rate allows" {
-  false_alarm_rate = each(0.05, 0.3)
-  search = Search(Collection.from_features([[0.0], [1.0]]), Options { false_alarm_rate })
-  expect 0.0 < chance_of_warning(search, [0.5, 0.5], 12) <= false_alarm_rate
-}
