@@ -1,7 +1,8 @@
 // Measures what keeping the latest pick costs, on simulated people. README.md quotes it.
 
 import closest { Options, PanelSize }
-import ./trials { Taste, Trial, mean }
+import ../tests/simulated { next_items }
+import ./trials { Taste, Trial, mean, measure_favorites }
 
 const searches = 500
 const most_panels = 200
@@ -10,33 +11,13 @@ fn start(seed: Int, size: Size, options: Options) -> Trial {
   Trial(seed, size, 6, [Taste {}], Taste {}, options: options)
 }
 
-// Nothing is rejected, and each search stops when its favorite is above 90%.
-fn measure_favorites(options: Options) -> Text {
-  var right = 0, sure = 0, panels = 0
-  for seed in 0..searches {
-    var trial = start(seed, 500, options)
-    for round in 1..=most_panels {
-      trial.pick(trial.next_items())
-      best = trial.search.favorites(1)[0]
-      if best.probability <= 0.9 { continue }
-
-      sure += 1
-      panels += round
-      if best.item == trial.wanted { right += 1 }
-      break
-    }
-  }
-
-  "right in {right} of {sure}, after {mean(panels, sure)} panels"
-}
-
 // Each search stops when the item is shown. Until then each panel is rejected, but for a kept pick.
 fn measure_sightings(options: Options) -> Text {
   var found = 0, panels = 0
   for seed in 0..searches {
     var trial = start(seed, 500, options)
     for round in 1..=most_panels {
-      panel = trial.next_items()
+      panel = next_items(trial.search)
       if panel.has(trial.wanted) {
         found += 1
         panels += round
@@ -55,10 +36,10 @@ fn measure_sightings(options: Options) -> Text {
 // Times the ten panels that follow the first pick.
 fn measure_time(size: Size, options: Options) -> Text {
   var trial = start(0, size, options), total = 0s
-  trial.pick(trial.next_items())
+  trial.pick(next_items(trial.search))
   for _ in 0..10 {
     before = Clock.monotonic()
-    panel = trial.next_items()
+    panel = next_items(trial.search)
     total += Clock.monotonic() - before
     trial.pick(panel)
   }
@@ -76,7 +57,8 @@ fn main() -> u8 {
     options = Options { panel_size: PanelSize(shown), keeps_latest_pick }
     Console.print(if keeps_latest_pick { "With the option on:" } else { "With it off:" })
     for size in [1000, 1_000_000] { Console.print("  {measure_time(size, options)}") }
-    Console.print("  {measure_favorites(options)}")
+    favorites = measure_favorites(searches, most_panels, seed => start(seed, 500, options))
+    Console.print("  {favorites}")
     Console.print("  {measure_sightings(options)}")
   }
 

@@ -2,6 +2,7 @@
 
 import closest { Collection, Options, Person, Search, Way }
 import random { Rng }
+import ../tests/simulated { next_items }
 
 // Someone minds all of the features alike, or one pair of them five times as much as the others.
 pub data Taste { pair: Int? = none, person: Person = Person {} }
@@ -34,8 +35,6 @@ pub fn Trial.new(
   Trial { search, theirs: taste.way(rows), wanted, rng }
 }
 
-pub fn Trial.next_items(self) -> List<Int> { @search.next_panel()?.items else [] }
-
 // Picks from a panel as the model says.
 pub fn Trial.pick(edit self, panel: [Int]) {
   Person { slip_rate, sharpness } = @theirs.person
@@ -48,6 +47,30 @@ pub fn Trial.pick(edit self, panel: [Int]) {
     left -= slip_rate / F64(panel.size) + (1.0 - slip_rate) * appeal / appeals.sum()
     if left < 0.0 or place == panel.size - 1 { return @search.pick(panel, panel[place]) }
   }
+}
+
+// Says how often the first favorite above 90% is right, and how soon it comes. Nothing is rejected.
+pub fn measure_favorites<E>(
+  searches: Size,
+  most_panels: Size,
+  start: fn(Int) -> Trial fails E,
+) -> Text {
+  var right = 0, sure = 0, panels = 0
+  for seed in 0..searches {
+    var trial = start(seed)
+    for round in 1..=most_panels {
+      trial.pick(next_items(trial.search))
+      best = trial.search.favorites(1)[0]
+      if best.probability <= 0.9 { continue }
+
+      sure += 1
+      panels += round
+      if best.item == trial.wanted { right += 1 }
+      break
+    }
+  }
+
+  "right in {right} of {sure}, after {mean(panels, sure)} panels"
 }
 
 pub fn mean(total: Int, count: Int) -> Text {

@@ -1,7 +1,8 @@
 // Measures what several ways of judging gain and cost, on simulated people. README.md quotes it.
 
 import closest { Person }
-import ./trials { Taste, Trial, mean }
+import ../tests/simulated { next_items }
+import ./trials { Taste, Trial, mean, measure_favorites }
 
 const searches = 100
 const most_panels = 100
@@ -15,28 +16,13 @@ const with_pairs: List<Taste> = [Taste {}, Taste { pair: 0 }, Taste { pair: 1 },
 const with_hasty: List<Taste> = [Taste {}, Taste { person: hasty }]
 const with_careless: List<Taste> = [Taste {}, Taste { person: careless }]
 
-// Nothing is rejected, and each search stops when its favorite is above 90%.
-fn measure_favorites(label: Str, listed: [Taste], taste: Taste) {
-  var right = 0, sure = 0, panels = 0
-  for seed in 0..searches {
-    var trial = Trial(seed, 500, 6, listed, taste)
-    for round in 1..=most_panels {
-      trial.pick(trial.next_items())
-      best = trial.search.favorites(1)[0]
-      if best.probability <= 0.9 { continue }
-
-      sure += 1
-      panels += round
-      if best.item == trial.wanted { right += 1 }
-      break
-    }
-  }
-
-  Console.print("{label}: right in {right} of {sure}, after {mean(panels, sure)} panels")
+fn print_favorites(label: Str, listed: [Taste], taste: Taste) {
+  favorites = measure_favorites(searches, most_panels, seed => Trial(seed, 500, 6, listed, taste))
+  Console.print("{label}: {favorites}")
 }
 
 // Each panel that lacks the item is rejected, and each search stops at the item or a warning.
-fn measure_warnings(
+fn print_warnings(
   label: Str,
   size: Size,
   width: Size,
@@ -48,8 +34,10 @@ fn measure_warnings(
   for seed in 0..searches {
     var trial = Trial(seed, size, width, listed, taste, is_missing)
     for round in 1..=most_panels {
-      panel = trial.next_items()
-      if panel.is_empty() or panel.has(trial.wanted) { break }
+      if trial.search.remaining().is_empty() { break }
+
+      panel = next_items(trial.search)
+      if panel.has(trial.wanted) { break }
 
       trial.pick(panel)
       trial.search.reject(panel)
@@ -69,13 +57,13 @@ fn main() -> u8 {
   match Env.args().map(arg => arg.utf8_lossy()) {
     ["favorites"] => {
       for (bet, listed) in [("one way", plain), ("with pairs", with_pairs)] {
-        measure_favorites("{bet}, minds all", listed, Taste {})
-        measure_favorites("{bet}, minds two", listed, Taste { pair: 1 })
+        print_favorites("{bet}, minds all", listed, Taste {})
+        print_favorites("{bet}, minds two", listed, Taste { pair: 1 })
       }
     }
     ["careless"] => {
       for (bet, listed) in [("one way", plain), ("with careless", with_careless)] {
-        measure_warnings(
+        print_warnings(
           "{bet}, careless",
           500,
           6,
@@ -83,8 +71,8 @@ fn main() -> u8 {
           Taste { person: careless },
           is_missing: false,
         )
-        measure_favorites("{bet}, careless", listed, Taste { person: careless })
-        measure_favorites("{bet}, careful", listed, Taste {})
+        print_favorites("{bet}, careless", listed, Taste { person: careless })
+        print_favorites("{bet}, careful", listed, Taste {})
       }
     }
     ["missing"] => {
@@ -94,7 +82,7 @@ fn main() -> u8 {
         ("with hasty", with_hasty),
         ("with careless", with_careless),
       ] {
-        measure_warnings("{bet}, missing from 500", 500, 6, listed, Taste {}, is_missing: true)
+        print_warnings("{bet}, missing from 500", 500, 6, listed, Taste {}, is_missing: true)
       }
     }
     else => {
