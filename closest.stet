@@ -5,7 +5,7 @@ pub module
 
 must only panic explicitly
 
-part lemmas, terms
+part choosing, history, lemmas, terms
 
 import random
 import ./alike { are_items, is_crowded, is_variant, with_outsider }
@@ -274,13 +274,6 @@ pub fn Search.remaining(self) -> List<Int> {
   List.filled_by(@collection.size, item => item).filter(item => not is_rejected[item])
 }
 
-fn mark(edit flags: [Bool], items: [Int]) {
-  proved require every item in items { 0 <= item < flags.size }
-  claim every item, flag in flags { flag == ((old flags)[item] or items.has(item)) }
-
-  for item in items { flags[item] = true }
-}
-
 // Returns the probability that each item is the one that's wanted, in the collection's order. It's
 // 0 for a rejected item, and for no other.
 pub fn Search.probabilities(self) -> List<F64> {
@@ -459,168 +452,9 @@ pub fn Search.considered_panels(self) -> List<Panel> {
   [Panel { items, information: @information(items, probabilities, way_shares) }]
 }
 
-// Returns a panel to offer in place of one whose items are alike. With nothing kept, that means
-// alike in every way, since callers rely on getting the other panels that they always have.
-fn Search.varied(self, panel: [Int], last_seen: [Int], kept: Int?, remaining: [Int]) -> List<Int>? {
-  proved require remaining == @remaining() and are_items(last_seen, @collection.size)
-  proved require @may_offer(panel)
-    and @has_kept_item(panel)
-    and @has_likely_companion(panel, last_seen)
-  proved require every item: Int { (kept == item) == @keeps(item) }
-  claim if result is some(items) { @may_offer(items) and @has_kept_item(items) }
-  claim if result is some(items) { @has_likely_companion(items, last_seen) }
-
-  // This is the usual case, and it needs no pass over the collection.
-  if panel.size == remaining.size or not @ways.any(way => is_crowded([way], panel, last_seen)) {
-    return none
-  }
-
-  // Beside a kept item, one way is enough if it's the likeliest. The kept item is left out of that,
-  // since picking it from a crowd again and again makes it fit the ways in which it stands out.
-  surprises = @surprises()
-  if kept is some(item) and @likeliest_way(remaining.filter(other => other != item)) is some(way) {
-    varied = with_outsider([@ways[way]], panel, last_seen, kept, remaining, surprises)
-    if varied is some(items) {
-      proof variant_is_good_company(self, way, panel, items, last_seen, item, surprises)
-      return items
-    }
-  }
-
-  items = try with_outsider(@ways, panel, last_seen, kept, remaining, surprises)
-  if kept is some(item) {
-    proof variant_is_good_company(self, 0, panel, items, last_seen, item, surprises)
-  }
-
-  items
-}
-
-// Returns the way that's likeliest if one of these items is wanted.
-fn Search.likeliest_way(self, items: [Int]) -> Int? {
-  proved require are_items(items, @collection.size)
-  claim if result is some(way) { 0 <= way < @ways.size }
-
-  if items.is_empty() { return none }
-  tallies.way_surprises(@tallies, @collection.size, items).find_min_by(surprise => surprise)
-}
-
-// Returns the item that every panel has to have, if there is one. A rejected item never returns, so
-// it isn't kept, and an earlier pick doesn't take its place.
-fn Search.kept_item(self, remaining: [Int]) -> Int? {
-  proved require every item: Int { remaining.has(item) == @is_remaining(item) }
-  claim every item: Int { (result == item) == @keeps(item) }
-
-  if not @options.keeps_latest_pick { return none }
-
-  for answer in reverse @answers {
-    if answer is :picked(_, closest) {
-      return if remaining.has(closest) { closest } else { none }
-    }
-  }
-
-  none
-}
-
-// Returns what the panels need beside the kept item, if there is one and it isn't all that remains.
-fn Search.keeping(self, kept: Int?, remaining: [Int], last_seen: [Int]) -> Keeping? {
-  proved require remaining == @remaining() and are_items(last_seen, @collection.size)
-  proved require if kept is some(item) { remaining.has(item) }
-  claim if kept is not none and remaining.size > 1 { result is not none }
-  claim if result is some(keeping) {
-    kept == keeping.item and keeping.fits(remaining, @collection.size)
-  }
-
-  claim if result is some(keeping) {
-    every item, is_due in keeping.are_due {
-      if is_due { item != keeping.item and @is_likely(item, keeping.item) }
-    }
-  }
-
-  claim if result is some(keeping) and @needs_likely_item(keeping.item, last_seen) {
-    keeping.due_places > 0
-  }
-
-  item = try kept
-  prove remaining.size < 2 or remaining[0] != item or remaining[1] != item
-  Keeping.of(item, remaining, @surprises(), @times_shown(), last_seen, @options.panel_size)
-}
-
-// Returns how many of the picks' panels each item was on.
-fn Search.times_shown(self) -> List<Size> {
-  claim result.size == @collection.size
-
-  var counts = List<Size>.filled(@collection.size, 0)
-  for at, answer in @answers {
-    invariant every count in counts { count <= at }
-
-    :picked(panel, _) = answer else continue
-    for place, item in panel {
-      invariant every other, count in counts {
-        count <= at + if panel[..place].has(other) { 1 } else { 0 }
-      }
-
-      counts[item] += 1
-    }
-  }
-
-  counts
-}
-
-// Returns the items that the person saw last, as far as the answers show. That's the latest pick's
-// panel, unless a later rejection has new items, as it does if a panel is rejected without a pick.
-fn Search.last_seen(self) -> List<Int> {
-  claim every item in result { @collection.has(item) }
-
-  var seen = List<Int>(), was_named = List.filled(@collection.size, false)
-  for answer in @answers {
-    match answer {
-      :picked(panel, _) => {
-        seen = panel
-        mark(edit was_named, panel)
-      }
-      :rejected(items) => {
-        new_items = items.filter(item => not was_named[item])
-        if not new_items.is_empty() { seen = new_items }
-        mark(edit was_named, items)
-      }
-    }
-  }
-
-  seen
-}
-
 // Returns how much the answer to a panel of your own would be expected to tell the search about
 // which item is wanted. What it would only tell about the way doesn't count.
 pub fn Search.expected_information(self, panel: [Int]) -> Bits fails BadAnswer {
   check_panel(@collection, panel)
   @information(panel, @probabilities(), @way_shares())
-}
-
-fn Search.way_shares(self) -> List<List<F64>> { tallies.way_shares(@tallies, @collection.size) }
-
-fn Search.information(self, panel: [Int], probabilities: [F64], way_shares: [List<F64>]) -> Bits {
-  proved require way_shares.size == @ways.size and tallies.are_shares(way_shares, @collection.size)
-  proved require probabilities.size == @collection.size
-  proved require every probability in probabilities { 0.0 <= probability <= 1.0 }
-  proved require every shown in panel { @collection.has(shown) }
-
-  var forecast = Forecast(panel.size)
-  var chances = List.filled(panel.size, 0.0), mixed = List.filled(panel.size, 0.0)
-  for wanted, probability in probabilities {
-    if probability == 0.0 { continue }
-
-    // Mixing would give the same for one way, but more slowly.
-    if @ways is [way] {
-      way.person.fill_chances(edit mixed, way.collection, panel, wanted)
-    } else {
-      mixed.fill(0.0)
-      for at, way in @ways {
-        way.person.fill_chances(edit chances, way.collection, panel, wanted)
-        mix_in(edit mixed, way_shares[at][wanted], chances)
-      }
-    }
-
-    forecast.add(probability, mixed)
-  }
-
-  forecast.information()
 }
