@@ -2,6 +2,7 @@
 // tells nothing, so it can't correct a mistake that favored them, and a large crowd can fill the
 // sample that panels are drafted from.
 
+import ./lists { are_items, has_no_repeats }
 import ./ways { Way }
 
 // Whether a panel's items and those that the person saw last are alike in all of these ways. So a
@@ -29,7 +30,7 @@ pub fn with_outsider(
 ) -> List<Int>? {
   proved require every way in ways { way.collection.size == surprises.size }
   proved require are_items(last_seen, surprises.size) and are_items(remaining, surprises.size)
-  proved require panel.all_distinct(item => item) and every item in panel { remaining.has(item) }
+  proved require has_no_repeats(panel) and every item in panel { remaining.has(item) }
   claim if result is some(items) { is_variant(items, panel, kept, remaining, surprises) }
   claim if result is not none and kept is some(item) and panel.has(item) {
     every way in ways {
@@ -76,8 +77,8 @@ fn likeliest_outsider(ways: [Way], crowd: [Int], remaining: [Int], surprises: [I
 }
 
 fn without(items: [Int], leaving: Int) -> List<Int> {
-  proved require items.all_distinct(item => item) and items.has(leaving)
-  claim result.size == items.size - 1 and result.all_distinct(item => item)
+  proved require has_no_repeats(items) and items.has(leaving)
+  claim result.size == items.size - 1 and has_no_repeats(result)
   claim every item in result { items.has(item) and item != leaving }
   claim every item in items { result.has(item) or item == leaving }
 
@@ -88,8 +89,8 @@ fn without(items: [Int], leaving: Int) -> List<Int> {
 
 // Returns these items and one more, in the collection's order.
 fn with_item(items: [Int], extra: Int) -> List<Int> {
-  proved require items.all_distinct(item => item) and not items.has(extra)
-  claim result.size == items.size + 1 and result.all_distinct(item => item)
+  proved require has_no_repeats(items) and not items.has(extra)
+  claim result.size == items.size + 1 and has_no_repeats(result)
   claim every item in result { items.has(item) or item == extra }
   claim every item in items { result.has(item) }
 
@@ -118,7 +119,7 @@ pub spec fn is_variant(
   surprises: [Int],
 ) -> Bool {
   items.size == panel.size
-    and items.all_distinct(item => item)
+    and has_no_repeats(items)
     and (every item in items { remaining.has(item) })
     and every item in panel {
       if kept == item {
@@ -140,8 +141,4 @@ spec fn is_like(ways: [Way], a: Int, b: Int) -> Bool {
   every way in ways {
     way.collection.distance(a, b) == 0.0 and way.collection.distance(b, a) == 0.0
   }
-}
-
-pub spec fn are_items(items: [Int], size: Int) -> Bool {
-  every item in items { 0 <= item < size }
 }

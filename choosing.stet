@@ -75,8 +75,8 @@ fn Search.way_shares(self) -> List<List<F64>> { tallies.way_shares(@tallies, @co
 fn Search.information(self, panel: [Int], probabilities: [F64], way_shares: [List<F64>]) -> Bits {
   proved require way_shares.size == @ways.size and tallies.are_shares(way_shares, @collection.size)
   proved require probabilities.size == @collection.size
-  proved require every probability in probabilities { 0.0 <= probability <= 1.0 }
-  proved require every shown in panel { @collection.has(shown) }
+  proved require are_probabilities(probabilities)
+  proved require are_items(panel, @collection.size)
 
   var forecast = Forecast(panel.size)
   var chances = List.filled(panel.size, 0.0), mixed = List.filled(panel.size, 0.0)

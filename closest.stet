@@ -8,12 +8,13 @@ must only panic explicitly
 part choosing, history, lemmas, terms
 
 import random
-import ./alike { are_items, is_crowded, is_variant, with_outsider }
+import ./alike { is_crowded, is_variant, with_outsider }
 import ./collection
 import ./drafts
 import ./evidence { Evidence, is_slip_at_worst, surprise_of_mean, units_per_bit }
-import ./information { Forecast, are_bounded, mix_in }
+import ./information { Forecast, mix_in }
 import ./keeping { Keeping }
+import ./lists { are_items, are_probabilities, has_no_repeats }
 import ./person
 import ./tallies { Tally }
 import ./ways { are_usable, check_ways, start_of, starting_surprises }
@@ -208,7 +209,7 @@ fn check_panel(collection: Collection, panel: [Int]) fails BadAnswer {
 
 // Rules these items out. However many there are, it counts as one answer.
 pub fn Search.reject(edit self, items: [Int]) fails BadAnswer {
-  claim succeeds == every item in items { 0 <= item < @collection.size }
+  claim succeeds == are_items(items, @collection.size)
   claim if fails { identical(self, old self) }
   claim if succeeds { @answers == old @answers + [Answer.rejected(items)] }
   claim if succeeds {

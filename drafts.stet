@@ -2,9 +2,9 @@
 // on a large collection, and leaves the exact comparison to its caller.
 
 import random { Rng }
-import ./collection { Collection }
-import ./information { Forecast, are_bounded, mix_in }
+import ./information { Forecast, mix_in }
 import ./keeping { Keeping }
+import ./lists { are_items, are_probabilities, has_no_repeats }
 import ./person { Person }
 import ./tallies { are_shares }
 import ./ways { Way }
@@ -101,7 +101,7 @@ pub fn propose(
 
     invariant is_permutation(lineup, first_lineup)
 
-    invariant lineup.size == candidates.size and lineup.all_distinct(candidate => candidate)
+    invariant lineup.size == candidates.size and has_no_repeats(lineup)
 
     sample.improve(edit lineup, first_free, panel_size, keeping)
     panels.push_unique(sample.items_of(lineup[..panel_size]))
@@ -117,8 +117,8 @@ pub fn propose(
 // Returns the items to try for a panel. The kept one comes first, and it and the most due are
 // there whether or not they were drawn.
 fn candidates_from(drawn: [Int], keeping: Keeping?) -> List<Int> {
-  proved require drawn.all_distinct(item => item)
-  claim result.size >= drawn.size and result.all_distinct(item => item)
+  proved require has_no_repeats(drawn)
+  claim result.size >= drawn.size and has_no_repeats(result)
   claim every item in result {
     drawn.has(item) or keeping?.item == item or keeping?.most_due == item
   }
@@ -135,8 +135,8 @@ fn candidates_from(drawn: [Int], keeping: Keeping?) -> List<Int> {
 
 fn View.new(way: Way, shares: [F64], items: [Int], candidates: [Int]) -> View {
   proved require shares.size == way.collection.size and are_probabilities(shares)
-  proved require every item in items { way.collection.has(item) }
-  proved require every item in candidates { way.collection.has(item) }
+  proved require are_items(items, way.collection.size)
+  proved require are_items(candidates, way.collection.size)
   claim result.fits(items.size, candidates.size)
 
   View {
@@ -228,8 +228,7 @@ fn Sample.score(self, panel: [Int], keeping: Keeping?) -> (Int, F64) {
 
 // Returns the items that these candidates stand for, in the collection's order.
 fn Sample.items_of(self, panel: [Int]) -> List<Int> {
-  proved require @candidates.all_distinct(item => item)
-    and panel.all_distinct(candidate => candidate)
+  proved require has_no_repeats(@candidates) and has_no_repeats(panel)
   proved require @are_candidates(panel)
   claim result.size == panel.size and is_choice_from(@candidates, result)
   claim every candidate in panel { result.has(@candidates[candidate]) }
@@ -270,28 +269,21 @@ inline fn View.fill_chances(self, edit chances: [F64], panel: [Int], row: Int) {
 
 // Whether each chosen item is one of these, and none is chosen twice.
 spec fn is_choice_from(items: [Int], chosen: [Int]) -> Bool {
-  chosen.all_distinct(item => item) and every item in chosen { items.has(item) }
+  has_no_repeats(chosen) and every item in chosen { items.has(item) }
 }
 
 // Whether these are different items, and each has a probability above 0.
 spec fn can_draw(items: [Int], probabilities: [F64]) -> Bool {
-  items.all_distinct(item => item)
+  has_no_repeats(items)
     and are_probabilities(probabilities)
-    and every item in items { 0 <= item < probabilities.size and probabilities[item] > 0.0 }
+    and are_items(items, probabilities.size)
+    and every item in items { probabilities[item] > 0.0 }
 }
 
-spec fn are_probabilities(values: [F64]) -> Bool {
-  every value in values { 0.0 <= value <= 1.0 }
-}
-
-spec fn Sample.are_candidates(self, lineup: [Int]) -> Bool {
-  every candidate in lineup { 0 <= candidate < @candidates.size }
-}
+spec fn Sample.are_candidates(self, lineup: [Int]) -> Bool { are_items(lineup, @candidates.size) }
 
 spec fn Sample.fits(self, keeping: Keeping?) -> Bool {
-  if keeping is some(kept) {
-    every item in @candidates { 0 <= item < kept.are_due.size }
-  }
+  if keeping is some(kept) { are_items(@candidates, kept.are_due.size) }
 }
 
 spec fn Sample.has_due(self, lineup: [Int], keeping: Keeping) -> Bool {

@@ -5,6 +5,7 @@
 
 import ./collection { Collection }
 import ./floats
+import ./lists { are_items, has_no_repeats }
 import ./person { Person, least_chance, most_chance }
 
 // Rounding to this changes a pick's chance by about 2 parts in 10^8 at most.
@@ -61,7 +62,7 @@ pub fn of_pick(
   panel: [Int],
   closest: Int,
 ) -> List<Evidence> {
-  proved require panel.has(closest) and every shown in panel { collection.has(shown) }
+  proved require panel.has(closest) and are_items(panel, collection.size)
   claim result.size == collection.size
   claim every news in result {
     news.is_valid() and is_slip_at_worst(news.surprise, person, panel.size)
@@ -179,7 +180,7 @@ pub fn shares_of(surprises: [Int]) -> List<F64> {
 // For someone who does follow the model, their own item's odds are a martingale that starts at 1.
 // So by Ville's inequality, their chance of ever reaching x is at most 1 / x, whichever item it is.
 pub fn odds_of_guessing(evidence: [Evidence], items: [Int]) -> F64 {
-  proved require not items.is_empty() and every item in items { 0 <= item < evidence.size }
+  proved require not items.is_empty() and are_items(items, evidence.size)
   proved require every total in evidence { total.is_valid() }
   claim result >= 0.0  // A NaN would turn the warning off.
   claim if (any item in items { beats_guessing(evidence, item) }) { result <= 1.0 }
@@ -248,8 +249,9 @@ pub spec fn Evidence.is_sum_of(self, a: Evidence, b: Evidence) -> Bool {
 
 // Whether these are different items, and each has a surprise.
 pub spec fn covers(surprises: [Int], items: [Int]) -> Bool {
-  items.all_distinct(item => item)
-    and every item in items { 0 <= item < surprises.size and surprises[item] >= 0 }
+  has_no_repeats(items)
+    and are_items(items, surprises.size)
+    and every item in items { surprises[item] >= 0 }
 }
 
 // Whether the picks are at least as likely from someone who wants this item as from someone who

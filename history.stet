@@ -44,7 +44,7 @@ fn Search.times_shown(self) -> List<Size> {
 // Returns the items that the person saw last, as far as the answers show. That's the latest pick's
 // panel, unless a later rejection has new items, as it does if a panel is rejected without a pick.
 fn Search.last_seen(self) -> List<Int> {
-  claim every item in result { @collection.has(item) }
+  claim are_items(result, @collection.size)
 
   var seen = List<Int>(), was_named = List.filled(@collection.size, false)
   for answer in @answers {
@@ -65,7 +65,7 @@ fn Search.last_seen(self) -> List<Int> {
 }
 
 fn mark(edit flags: [Bool], items: [Int]) {
-  proved require every item in items { 0 <= item < flags.size }
+  proved require are_items(items, flags.size)
   claim every item, flag in flags { flag == ((old flags)[item] or items.has(item)) }
 
   for item in items { flags[item] = true }

@@ -5,6 +5,7 @@
 // far from them. So places are set aside for likely items, or they might never be shown.
 
 import ./evidence { units_per_bit }
+import ./lists { are_items }
 
 // An item is likely unless another, apart from the kept one, weighs over 2^5 times as much. A wider
 // margin is slower to leave a far-off pick, and a narrower one costs large searches more panels.
@@ -32,8 +33,8 @@ pub fn Keeping.of(
 ) -> Keeping? {
   proved require times_shown.size == surprises.size
     and every surprise in surprises { surprise >= 0 }
-  proved require every item in remaining { 0 <= item < surprises.size }
-  proved require every item in last_seen { 0 <= item < surprises.size }
+  proved require are_items(remaining, surprises.size)
+  proved require are_items(last_seen, surprises.size)
   claim (result is none) == every item in remaining { item == kept }
   claim if result is some(keeping) {
     keeping.item == kept and keeping.fits(remaining, surprises.size)

@@ -3,6 +3,7 @@
 
 import ./collection { Collection }
 import ./floats
+import ./lists { are_items }
 
 // A rate of 0 would let one wrong pick eliminate an item, and so could one that rounds to 0 when
 // it's shared out over a panel.
@@ -33,7 +34,7 @@ internal fn Person.fill_chances(
   wanted: Int,
 ) {
   require chances.size == panel.size
-  proved require collection.has(wanted) and every shown in panel { collection.has(shown) }
+  proved require collection.has(wanted) and are_items(panel, collection.size)
   claim @allows_slips(chances)
 
   for place, shown in panel { chances[place] = collection.distance(wanted, shown) }

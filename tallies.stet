@@ -1,6 +1,7 @@
 // The weight of each pair of a way and an item, and what those weights come to.
 
 import ./evidence { Evidence, is_pooled, pooled, shares_of, too_many_picks }
+import ./lists { are_items, are_probabilities }
 
 // What's known under one way of judging.
 pub data Tally {
@@ -68,7 +69,7 @@ pub fn item_surprises(tallies: [Tally], size: Size) -> List<Int> {
 // Returns each way's weight over these items, as a surprise.
 pub fn way_surprises(tallies: [Tally], size: Size, items: [Int]) -> List<Int> {
   proved require are_for(tallies, size)
-  proved require not items.is_empty() and every item in items { 0 <= item < size }
+  proved require not items.is_empty() and are_items(items, size)
   claim result.size == tallies.size
   claim every way, surprise in result { is_pooled(surprise, tallies[way].pairs_of(items)) }
 
@@ -107,9 +108,7 @@ pub spec fn pairs_of_item(tallies: [Tally], item: Int) -> [Int] {
 
 // Whether each way has a probability for each of this many items.
 pub spec fn are_shares(rows: [List<F64>], size: Int) -> Bool {
-  every row in rows {
-    row.size == size and every share in row { 0.0 <= share <= 1.0 }
-  }
+  every row in rows { row.size == size and are_probabilities(row) }
 }
 
 // Whether there are some tallies, and each has evidence for this many items.

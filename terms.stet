@@ -132,7 +132,7 @@ pub spec fn Search.is_likely(self, item: Int, kept: Int) -> Bool {
 spec fn Answer.is_valid_in(self, collection: Collection) -> Bool {
   match self {
     :picked(panel, closest) => is_panel_of(collection, panel) and panel.has(closest)
-    :rejected(items) => every item in items { 0 <= item < collection.size }
+    :rejected(items) => are_items(items, collection.size)
   }
 }
 
@@ -159,7 +159,5 @@ fn known_news(
 }
 
 spec fn is_panel_of(collection: Collection, panel: [Int]) -> Bool {
-  has_no_repeats(panel) and every item in panel { 0 <= item < collection.size }
+  has_no_repeats(panel) and are_items(panel, collection.size)
 }
-
-spec fn has_no_repeats(items: [Int]) -> Bool { items.all_distinct(item => item) }
