@@ -11,13 +11,14 @@ import random
 import ./alike { is_crowded, is_variant, with_outsider }
 import ./collection
 import ./drafts
-import ./evidence { Evidence, is_slip_at_worst, surprise_of_mean, units_per_bit }
+import ./evidence { Evidence, is_slip_at_worst }
 import ./information { Forecast, mix_in }
 import ./keeping { Keeping }
 import ./lists { are_items, are_probabilities, has_no_repeats }
 import ./person
 import ./tallies { Tally }
 import ./ways { are_usable, check_ways, start_of, starting_surprises }
+import ./weights { surprise_of_mean, units_per_bit }
 
 pub type Collection = collection.Collection
 pub type BadCollection = collection.BadCollection
@@ -283,7 +284,7 @@ pub fn Search.probabilities(self) -> List<F64> {
     if @is_remaining(item) { 0.0 < probability <= 1.0 } else { probability == 0.0 }
   }
 
-  claim @remaining().is_empty() or evidence.are_in_proportion(result, @surprises(), @remaining())
+  claim @remaining().is_empty() or weights.are_in_proportion(result, @surprises(), @remaining())
 
   // This is far above the floor for a share that's too small for a float, so it's the item's own.
   claim every item, probability in result {
@@ -293,7 +294,7 @@ pub fn Search.probabilities(self) -> List<F64> {
     }
   }
 
-  evidence.probabilities(@surprises(), @remaining())
+  weights.probabilities(@surprises(), @remaining())
 }
 
 fn Search.surprises(self) -> List<Int> {
@@ -321,7 +322,7 @@ pub fn Search.way_probabilities(self) -> List<F64> {
   }
 
   claim @remaining().is_empty()
-    or evidence.are_in_proportion(
+    or weights.are_in_proportion(
       result,
       tallies.way_surprises(@tallies, @collection.size, @remaining()),
       range_list(0, @ways.size),
@@ -330,7 +331,7 @@ pub fn Search.way_probabilities(self) -> List<F64> {
   remaining = @remaining()
   if remaining.is_empty() { return List.filled(@ways.size, 0.0) }
 
-  evidence.shares_of(tallies.way_surprises(@tallies, @collection.size, remaining))
+  weights.shares_of(tallies.way_surprises(@tallies, @collection.size, remaining))
 }
 
 // Returns the likeliest items, best first. Of items that tie, the earlier one comes first.
@@ -354,7 +355,7 @@ pub fn Search.favorites(self, count: Size) -> List<Favorite> {
 
   surprises = @surprises()
   var items = @remaining()
-  probabilities = evidence.probabilities(surprises, items)
+  probabilities = weights.probabilities(surprises, items)
   items.sort_by_int(item => surprises[item])
   items.first_items(count).map(item => Favorite { item, probability: probabilities[item] })
 }

@@ -4,8 +4,8 @@
 // the kept one tells nothing, however likely it is, and nor do the likely items if the kept one is
 // far from them. So places are set aside for likely items, or they might never be shown.
 
-import ./evidence { units_per_bit }
 import ./lists { are_items }
+import ./weights { units_per_bit }
 
 // An item is likely unless another, apart from the kept one, weighs over 2^5 times as much. A wider
 // margin is slower to leave a far-off pick, and a narrower one costs large searches more panels.

@@ -1,8 +1,8 @@
 // Rules about several calls in a row. This file is only here for its proofs.
 
 import ./closest { Answer, Collection, Options, Search, Way }
-import ./evidence
 import ./floats
+import ./weights
 
 // An item that isn't already hopelessly far behind has a share of its own after any pick.
 pub fn pick_then_probabilities(edit search: Search, panel: [Int], closest: Int) -> List<F64> {
@@ -38,7 +38,7 @@ proof fn falls_behind_slowly(before: Search, after: Search, item: Int, bits: Int
     every other in 0..after.collection.size {
       0
         <= after.pair_surprise(way, other) - before.pair_surprise(way, other)
-        <= 400 * evidence.units_per_bit
+        <= 400 * weights.units_per_bit
     }
   }
 
@@ -129,7 +129,7 @@ pub fn make_any_call(edit search: Search, call: Call) {
     floats.log2_of_chance,
     floats.log2,
     floats.exp2,
-    evidence.too_many_picks,
+    weights.too_many_picks,
   ]
   claim terminates
 

@@ -1,7 +1,8 @@
 // The weight of each pair of a way and an item, and what those weights come to.
 
-import ./evidence { Evidence, is_pooled, pooled, shares_of, too_many_picks }
+import ./evidence { Evidence }
 import ./lists { are_items, are_probabilities }
+import ./weights { is_pooled, pooled, shares_of, too_many_picks }
 
 // What's known under one way of judging.
 pub data Tally {

@@ -1,9 +1,9 @@
 // The ways in which someone may judge closeness. A way is known by its position in a list, from 0.
 
 import ./collection { Collection }
-import ./evidence { least_of, units_per_bit }
 import ./floats
 import ./person { Person }
+import ./weights { least_of, units_per_bit }
 
 pub data Way {
   // What seems close to someone who judges this way. Each way has the same items in the same order.
