@@ -9,6 +9,7 @@ part choosing, history, lemmas, terms
 
 import random
 import ./alike { is_crowded, is_variant, with_outsider }
+import ./bounds { most_mean_bits, pair_reach_bits }
 import ./collection
 import ./drafts
 import ./evidence { Evidence, is_slip_at_worst }
@@ -288,8 +289,7 @@ pub fn Search.probabilities(self) -> List<F64> {
 
   // This is far above the floor for a share that's too small for a float, so it's the item's own.
   claim every item, probability in result {
-    if @is_remaining(item)
-        and @trails_by_at_most(item, bits: if @ways.size == 1 { 900 } else { 800 }) {
+    if @is_remaining(item) and @trails_by_at_most(item, pair_reach_bits(@ways.size)) {
       probability >= 1e-300
     }
   }
@@ -306,7 +306,9 @@ fn Search.surprises(self) -> List<Int> {
 
   claim every item, surprise in result {
     every way in 0..@ways.size {
-      surprise <= @pair_surprise(way, item) + if @ways.size == 1 { 0 } else { 67 * units_per_bit }
+      surprise
+        <= @pair_surprise(way, item)
+          + if @ways.size == 1 { 0 } else { most_mean_bits * units_per_bit }
     }
   }
 

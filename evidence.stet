@@ -3,6 +3,7 @@
 // It's kept as whole numbers that are added up, and not as floats that are multiplied. So a pick
 // can be taken back exactly, and an item that falls far behind can still catch up.
 
+import ./bounds { most_pick_bits }
 import ./collection { Collection }
 import ./lists { are_items }
 import ./person { Person }
@@ -123,7 +124,7 @@ pub spec fn beats_guessing(evidence: [Evidence], item: Int) -> Bool {
 
 // Whether this is the surprise of a pick that's at least as likely as a slip makes it.
 pub spec fn is_slip_at_worst(surprise: Int, person: Person, panel_size: Size) -> Bool {
-  0 <= surprise <= 399 * units_per_bit and any chance: F64 {
+  0 <= surprise <= most_pick_bits * units_per_bit and any chance: F64 {
     chance >= person.slip_rate / F64(panel_size) and is_surprise_of(chance, surprise)
   }
 }

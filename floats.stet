@@ -1,6 +1,10 @@
 // The prover can't follow some of std's float functions. What the proofs need to know about them is
 // all here, and is checked on every call.
 
+import ./bounds {
+  least_chance, least_in_reach, least_mean, most_chance, most_mean_bits, most_pick_bits, reach_bits,
+}
+
 // Returns value * 2^exponent, where the caller knows that this fits in a float.
 pub fn scaled(value: F64, exponent: Int) -> F64 {
   claim result.is_finite()
@@ -12,12 +16,12 @@ pub fn scaled(value: F64, exponent: Int) -> F64 {
 
 // Returns the logarithm of a chance, which rounding may have left just above 1.
 pub fn log2_of_chance(chance: F64) -> F64 {
-  proved require 1e-120 <= chance <= 1.0 + 1e-12
-  claim identical(result, chance.log2()) and -399.0 <= result <= 1e-11
-  claim if chance >= 1e-20 { result >= -67.0 }
+  proved require least_chance <= chance <= most_chance
+  claim identical(result, chance.log2()) and -F64(most_pick_bits) <= result <= 1e-11
+  claim if chance >= least_mean { result >= -F64(most_mean_bits) }
 
   bits = chance.log2()
-  least = if chance >= 1e-20 { -67.0 } else { -399.0 }
+  least = if chance >= least_mean { -F64(most_mean_bits) } else { -F64(most_pick_bits) }
   if not least <= bits <= 1e-11 { panic("log2 is right") }
   bits
 }
@@ -43,7 +47,7 @@ pub fn exp2(bits: F64) -> F64 {
 
 // Choosing limits, where `and` and `or` would branch, lets the loops that call this be vectorized.
 pub fn is_plausible_exp2(bits: F64, value: F64) -> Bool {
-  least = if bits == 0.0 { 1.0 } else if bits >= -900.0 { 1e-271 } else { 0.0 }
+  least = if bits == 0.0 { 1.0 } else if bits >= -F64(reach_bits) { least_in_reach } else { 0.0 }
   most = if bits > 0.0 { F64.infinity() } else { 1.0 }
   least <= value <= most
 }

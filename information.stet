@@ -1,7 +1,7 @@
 // How much a panel's answer is expected to tell us about which item is wanted.
 
+import ./bounds { most_chance }
 import ./floats
-import ./person { most_chance }
 
 pub type Bits = F64 where it >= 0.0
 

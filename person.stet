@@ -1,6 +1,7 @@
 // The model of how someone answers. They usually look at the panel and favor what's closest to the
 // item they want, but sometimes they slip, and pick at random.
 
+import ./bounds { least_chance, most_chance }
 import ./collection { Collection }
 import ./floats
 import ./lists { are_items }
@@ -9,12 +10,6 @@ import ./lists { are_items }
 // it's shared out over a panel.
 pub type SlipRate = F64 where 1e-100 <= it < 1.0
 pub type Sharpness = Int where it >= 1
-
-// The lowest slip rate, shared out over the largest panel, comes to more than this.
-pub const least_chance = 1e-120
-
-// Rounding can take a sure pick just above 1.
-pub const most_chance = 1.0 + 1e-12
 
 pub data Person {
   // How often an answer is a random pick from the panel.

@@ -1,19 +1,19 @@
 // Rules about several calls in a row. This file is only here for its proofs.
 
+import ./bounds { pair_reach_bits, pick_allowance }
 import ./closest { Answer, Collection, Options, Search, Way }
 import ./floats
 import ./weights
 
 // An item that isn't already hopelessly far behind has a share of its own after any pick.
 pub fn pick_then_probabilities(edit search: Search, panel: [Int], closest: Int) -> List<F64> {
+  spec reach = pair_reach_bits((old search).ways.size)
+
   claim if succeeds { result.size == search.collection.size }
   claim if succeeds {
     every item, probability in result {
       if (old search).is_remaining(item)
-          and (old search).trails_by_at_most(
-            item,
-            bits: if search.ways.size == 1 { 500 } else { 400 },
-          ) {
+          and (old search).trails_by_at_most(item, reach - pick_allowance) {
         probability >= 1e-300
       }
     }
@@ -21,11 +21,11 @@ pub fn pick_then_probabilities(edit search: Search, panel: [Int], closest: Int) 
 
   search.pick(panel, closest)
   prove every item in 0..search.collection.size {
-    if (old search).trails_by_at_most(item, bits: if search.ways.size == 1 { 500 } else { 400 }) {
-      search.trails_by_at_most(item, bits: if search.ways.size == 1 { 900 } else { 800 })
+    if (old search).trails_by_at_most(item, reach - pick_allowance) {
+      search.trails_by_at_most(item, reach)
     }
   } by {
-    falls_behind_slowly(old search, search, item, if search.ways.size == 1 { 500 } else { 400 })
+    falls_behind_slowly(old search, search, item, reach - pick_allowance)
   }
 
   search.probabilities()
@@ -38,12 +38,14 @@ proof fn falls_behind_slowly(before: Search, after: Search, item: Int, bits: Int
     every other in 0..after.collection.size {
       0
         <= after.pair_surprise(way, other) - before.pair_surprise(way, other)
-        <= 400 * weights.units_per_bit
+        <= pick_allowance * weights.units_per_bit
     }
   }
 
   require 0 <= item < after.collection.size
-  claim if before.trails_by_at_most(item, bits) { after.trails_by_at_most(item, bits + 400) }
+  claim if before.trails_by_at_most(item, bits) {
+    after.trails_by_at_most(item, bits + pick_allowance)
+  }
 }
 
 // Undoing a pick restores every part of the search.

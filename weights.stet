@@ -1,9 +1,11 @@
 // Arithmetic on weights, such as the chance of all the picks so far, which may be far too small for
 // a float. So a weight is kept as its *surprise*, which is -log2 of it, as a whole number of units.
 
+import ./bounds {
+  least_chance, least_in_reach, least_mean, most_chance, most_mean_bits, most_pick_bits, reach_bits,
+}
 import ./floats
 import ./lists { are_items, has_no_repeats }
-import ./person { least_chance, most_chance }
 
 // Rounding to this changes a pick's chance by about 2 parts in 10^8 at most.
 pub const units_per_bit = 16_777_216
@@ -13,8 +15,8 @@ pub fn too_many_picks() -> never { panic("the search has more picks than it can 
 
 pub fn surprise_of(chance: F64) -> Int {
   proved require least_chance <= chance <= most_chance
-  claim 0 <= result <= 399 * units_per_bit and is_surprise_of(chance, result)
-  claim if chance >= 1e-20 { result <= 67 * units_per_bit }
+  claim 0 <= result <= most_pick_bits * units_per_bit and is_surprise_of(chance, result)
+  claim if chance >= least_mean { result <= most_mean_bits * units_per_bit }
 
   (-floats.log2_of_chance(chance) * F64(units_per_bit)).round().to_int() else never
 }
@@ -23,7 +25,7 @@ pub fn chance_of(surprise: Int) -> F64 {
   claim result >= 0.0 and identical(result, weight_of(surprise))
   claim if surprise >= 0 { result <= 1.0 }
   claim if surprise == 0 { result == 1.0 }
-  claim if surprise <= 900 * units_per_bit { result >= 1e-271 }
+  claim if surprise <= reach_bits * units_per_bit { result >= least_in_reach }
 
   floats.exp2(-F64(surprise) / F64(units_per_bit))
 }
@@ -55,7 +57,7 @@ pub fn probabilities(surprises: [Int], items: [Int]) -> List<F64> {
 
     invariant every done in items[..at] {
       0.0 <= shares[done] <= 1.0
-        and (surprises[done] - least > 900 * units_per_bit or shares[done] >= 1e-271)
+        and (surprises[done] - least > reach_bits * units_per_bit or shares[done] >= least_in_reach)
     }
 
     invariant if (any done in items[..at] { surprises[done] == least }) { total >= 1.0 }
@@ -68,7 +70,7 @@ pub fn probabilities(surprises: [Int], items: [Int]) -> List<F64> {
   // out".
   spec weights = shares
   prove 1.0 <= total <= 1e20
-  prove 1e-271 / total >= 1e-300
+  prove least_in_reach / total >= 1e-300
   for at, item in items {
     invariant every later in at..items.size {
       identical(shares[items[later]], weights[items[later]])
@@ -79,11 +81,11 @@ pub fn probabilities(surprises: [Int], items: [Int]) -> List<F64> {
     }
 
     invariant every done in items[..at] {
-      0.0 < shares[done] <= 1.0 and (weights[done] < 1e-271 or shares[done] >= 1e-300)
+      0.0 < shares[done] <= 1.0 and (weights[done] < least_in_reach or shares[done] >= 1e-300)
     }
 
-    prove if shares[item] >= 1e-271 { shares[item] / total >= 1e-271 / total } by {
-      floats.division_keeps_order(1e-271, shares[item], total)
+    prove if shares[item] >= least_in_reach { shares[item] / total >= least_in_reach / total } by {
+      floats.division_keeps_order(least_in_reach, shares[item], total)
     }
 
     shares[item] = max(F64.smallest_normal(), shares[item] / total)
@@ -117,7 +119,7 @@ pub fn pooled(surprises: [Int]) -> Int {
 // Returns the mean of some weights, as a share of the heaviest.
 pub fn mean_chance(surprises: [Int], least: Int) -> F64 {
   proved require surprises.has(least) and every surprise in surprises { 0 <= least <= surprise }
-  claim 1e-20 <= result <= 1.0 and identical(result, mean_weight(surprises, least))
+  claim least_mean <= result <= 1.0 and identical(result, mean_weight(surprises, least))
 
   var total = 0.0, count = 0.0
   for at, surprise in surprises {
@@ -177,7 +179,7 @@ pub spec fn is_pooled(mean: Int, surprises: [Int]) -> Bool {
     and (surprises.size != 1 or mean == surprises[0])
     and mean >= 0
     and (any surprise in surprises { surprise <= mean })
-    and every surprise in surprises { mean <= surprise + 67 * units_per_bit }
+    and every surprise in surprises { mean <= surprise + most_mean_bits * units_per_bit }
 }
 
 // The surprise of the mean of some weights, which are added up in order as shares of the heaviest.
@@ -209,9 +211,11 @@ spec fn total_and_count(surprises: [Int], least: Int) -> (F64, F64) {
   (total + if 0 <= gap <= Int.max_value() { weight_of(gap) } else { 0.0 }, count + 1.0)
 }
 
-// Whether an item is at least 2^-900 times as likely as each of the others.
+// Whether an item is at least 2^-reach_bits times as likely as each of the others.
 pub spec fn is_in_reach(surprises: [Int], items: [Int], item: Int) -> Bool {
-  every other in items { surprises[item] - surprises[other] <= 900 * units_per_bit }
+  every other in items {
+    surprises[item] - surprises[other] <= reach_bits * units_per_bit
+  }
 }
 
 pub spec fn is_surprise_of(chance: F64, surprise: Int) -> Bool {
