@@ -2,6 +2,7 @@
 // tells nothing, so it can't correct a mistake that favored them, and a large crowd can fill the
 // sample that panels are drafted from.
 
+import ./keeping { Keeping }
 import ./lists { are_items, has_no_repeats }
 import ./ways { Way }
 
@@ -24,15 +25,15 @@ pub fn with_outsider(
   ways: [Way],
   panel: [Int],
   last_seen: [Int],
-  kept: Int?,
+  keeping: Keeping,
   remaining: [Int],
   surprises: [Int],
 ) -> List<Int>? {
   proved require every way in ways { way.collection.size == surprises.size }
   proved require are_items(last_seen, surprises.size) and are_items(remaining, surprises.size)
   proved require has_no_repeats(panel) and every item in panel { remaining.has(item) }
-  claim if result is some(items) { is_variant(items, panel, kept, remaining, surprises) }
-  claim if result is not none and kept is some(item) and panel.has(item) {
+  claim if result is some(items) { is_variant(items, panel, keeping, remaining, surprises) }
+  claim if result is not none and keeping.kept is some(item) and panel.has(item) {
     every way in ways {
       every seen in last_seen { way.collection.distance(seen, item) == 0.0 }
     }
@@ -40,14 +41,16 @@ pub fn with_outsider(
 
   if not is_crowded(ways, panel, last_seen) { return none }
 
-  leaving = try least_likely(panel, kept, surprises)
+  leaving = try least_likely(panel, keeping, surprises)
   staying = without(panel, leaving)
   outsider = try likeliest_outsider(ways, staying, remaining, surprises)
   items = with_item(staying, outsider)
   prove every item in items { remaining.has(item) }
   prove if panel.size > 2 {
-    (kept != staying[0] and items.has(staying[0]) and surprises[staying[0]] <= surprises[leaving])
-      or (kept != staying[1]
+    (keeping.kept != staying[0]
+        and items.has(staying[0])
+        and surprises[staying[0]] <= surprises[leaving])
+      or (keeping.kept != staying[1]
         and items.has(staying[1])
         and surprises[staying[1]] <= surprises[leaving])
   }
@@ -55,15 +58,15 @@ pub fn with_outsider(
   items
 }
 
-fn least_likely(panel: [Int], kept: Int?, surprises: [Int]) -> Int? {
+fn least_likely(panel: [Int], keeping: Keeping, surprises: [Int]) -> Int? {
   proved require are_items(panel, surprises.size)
   claim if result is some(least) {
     panel.has(least)
-      and kept != least
-      and every item in panel { kept == item or surprises[item] <= surprises[least] }
+      and keeping.kept != least
+      and every item in panel { keeping.kept == item or surprises[item] <= surprises[least] }
   }
 
-  panel.filter(item => kept != item).max_by(item => surprises[item])
+  keeping.others(panel).max_by(item => surprises[item])
 }
 
 fn likeliest_outsider(ways: [Way], crowd: [Int], remaining: [Int], surprises: [Int]) -> Int? {
@@ -114,7 +117,7 @@ fn is_like_all(ways: [Way], item: Int, others: [Int]) -> Bool {
 pub spec fn is_variant(
   items: [Int],
   panel: [Int],
-  kept: Int?,
+  keeping: Keeping,
   remaining: [Int],
   surprises: [Int],
 ) -> Bool {
@@ -122,11 +125,12 @@ pub spec fn is_variant(
     and has_no_repeats(items)
     and (every item in items { remaining.has(item) })
     and every item in panel {
-      if kept == item {
+      if keeping.kept == item {
         items.has(item)
       } else {
-        panel.size <= 2
-          or any other in items { kept != other and surprises[other] <= surprises[item] }
+        panel.size <= 2 or any other in items {
+          keeping.kept != other and surprises[other] <= surprises[item]
+        }
       }
     }
 }

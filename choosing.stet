@@ -4,12 +4,18 @@ part of closest
 
 // Returns a panel to offer in place of one whose items are alike. With nothing kept, that means
 // alike in every way, since callers rely on getting the other panels that they always have.
-fn Search.varied(self, panel: [Int], last_seen: [Int], kept: Int?, remaining: [Int]) -> List<Int>? {
+fn Search.varied(
+  self,
+  panel: [Int],
+  last_seen: [Int],
+  keeping: Keeping,
+  remaining: [Int],
+) -> List<Int>? {
   proved require remaining == @remaining() and are_items(last_seen, @collection.size)
   proved require @may_offer(panel)
     and @has_kept_item(panel)
     and @has_likely_companion(panel, last_seen)
-  proved require every item: Int { (kept == item) == @keeps(item) }
+  proved require every item: Int { (keeping.kept == item) == @keeps(item) }
   claim if result is some(items) { @may_offer(items) and @has_kept_item(items) }
   claim if result is some(items) { @has_likely_companion(items, last_seen) }
 
@@ -21,17 +27,17 @@ fn Search.varied(self, panel: [Int], last_seen: [Int], kept: Int?, remaining: [I
   // Beside a kept item, one way is enough if it's the likeliest. The kept item is left out of that,
   // since picking it from a crowd again and again makes it fit the ways in which it stands out.
   surprises = @surprises()
-  if kept is some(item) and @likeliest_way(remaining.filter(other => other != item)) is some(way) {
-    varied = with_outsider([@ways[way]], panel, last_seen, kept, remaining, surprises)
+  if keeping.kept is some(kept) and @likeliest_way(keeping.others(remaining)) is some(way) {
+    varied = with_outsider([@ways[way]], panel, last_seen, keeping, remaining, surprises)
     if varied is some(items) {
-      proof variant_is_good_company(self, way, panel, items, last_seen, item, surprises)
+      proof variant_is_good_company(self, way, panel, items, last_seen, keeping, kept, surprises)
       return items
     }
   }
 
-  items = try with_outsider(@ways, panel, last_seen, kept, remaining, surprises)
-  if kept is some(item) {
-    proof variant_is_good_company(self, 0, panel, items, last_seen, item, surprises)
+  items = try with_outsider(@ways, panel, last_seen, keeping, remaining, surprises)
+  if keeping.kept is some(kept) {
+    proof variant_is_good_company(self, 0, panel, items, last_seen, keeping, kept, surprises)
   }
 
   items
@@ -46,28 +52,26 @@ fn Search.likeliest_way(self, items: [Int]) -> Int? {
   tallies.way_surprises(@tallies, @collection.size, items).find_min_by(surprise => surprise)
 }
 
-// Returns what the panels need beside the kept item, if there is one and it isn't all that remains.
-fn Search.keeping(self, kept: Int?, remaining: [Int], last_seen: [Int]) -> Keeping? {
+// Returns the kept item, if there is one, and what the panels need beside it.
+fn Search.keeping(self, remaining: [Int], last_seen: [Int]) -> Keeping {
   proved require remaining == @remaining() and are_items(last_seen, @collection.size)
-  proved require if kept is some(item) { remaining.has(item) }
-  claim if kept is not none and remaining.size > 1 { result is not none }
-  claim if result is some(keeping) {
-    kept == keeping.item and keeping.fits(remaining, @collection.size)
-  }
-
-  claim if result is some(keeping) {
-    every item, is_due in keeping.are_due {
-      if is_due { item != keeping.item and @is_likely(item, keeping.item) }
+  claim result.fits(remaining, @collection.size)
+  claim every item: Int { (result.kept == item) == @keeps(item) }
+  claim if result.kept is some(kept) {
+    every item, is_due in result.are_due {
+      if is_due { item != kept and @is_likely(item, kept) }
     }
   }
 
-  claim if result is some(keeping) and @needs_likely_item(keeping.item, last_seen) {
-    keeping.due_places > 0
+  claim if result.kept is some(kept)
+      and remaining.size > 1
+      and @needs_likely_item(kept, last_seen) {
+    result.due_places > 0
   }
 
-  item = try kept
-  prove remaining.size < 2 or remaining[0] != item or remaining[1] != item
-  Keeping.of(item, remaining, @surprises(), @times_shown(), last_seen, @options.panel_size)
+  kept = @kept_item(remaining) else return Keeping.nothing(@collection.size)
+  prove remaining.size < 2 or remaining[0] != kept or remaining[1] != kept
+  Keeping.of(kept, remaining, @surprises(), @times_shown(), last_seen, @options.panel_size)
 }
 
 fn Search.way_shares(self) -> List<List<F64>> { tallies.way_shares(@tallies, @collection.size) }

@@ -431,8 +431,8 @@ pub fn Search.considered_panels(self) -> List<Panel> {
 
   probabilities = @probabilities()
   way_shares = @way_shares()
-  (kept, last_seen) = (@kept_item(remaining), @last_seen())
-  keeping = @keeping(kept, remaining, last_seen)
+  last_seen = @last_seen()
+  keeping = @keeping(remaining, last_seen)
   var rng = random.stream(@options.seed, @answers.size)
   proposed = drafts.propose(
     @ways,
@@ -452,7 +452,7 @@ pub fn Search.considered_panels(self) -> List<Panel> {
 
   prove every items in proposed { @has_kept_item(items) }
   best = panels.max_by(panel => panel.information) else never
-  items = @varied(best.items, last_seen, kept, remaining) else return panels
+  items = @varied(best.items, last_seen, keeping, remaining) else return panels
   [Panel { items, information: @information(items, probabilities, way_shares) }]
 }
 

@@ -37,23 +37,32 @@ type View {
   distances: List<List<F64>>,
 }
 
-// Returns up to `count` different panels of the remaining items, each in the collection's order. If
-// an item is kept, they all have it.
+// How good a draft is.
+type Score { due_places_filled: Int, information: F64 }
+
+// Filling the places that are meant for due items comes before telling more.
+fn Score.beats(self, other: Score) -> Bool {
+  if @due_places_filled != other.due_places_filled {
+    return @due_places_filled > other.due_places_filled
+  }
+
+  @information > other.information
+}
+
+// Returns up to `count` different panels of the remaining items, each in the collection's order,
+// and each with what keeping needs.
 pub fn propose(
   ways: [Way],
   remaining: [Int],
   probabilities: [F64],
   way_shares: [List<F64>],
-  keeping: Keeping?,
+  keeping: Keeping,
   panel_size: Size,
   count: Size,
   edit rng: Rng,
 ) -> List<List<Int>> {
   proved require can_draw(remaining, probabilities)
-  proved require if keeping is some(kept) {
-    remaining.has(kept.item) and panel_size > 1 and kept.fits(remaining, probabilities.size)
-  }
-
+  proved require keeping.fits(remaining, probabilities.size) and panel_size > 1
   proved require ways.size > 0 and every way in ways { way.collection.size == probabilities.size }
   proved require way_shares.size == ways.size and are_shares(way_shares, probabilities.size)
   claim result.size <= max(count, 1)
@@ -62,75 +71,35 @@ pub fn propose(
     panel.size == min(panel_size, remaining.size) and is_choice_from(remaining, panel)
   }
 
-  claim if keeping is some(kept) {
-    every panel in result { panel.has(kept.item) }
-  }
-
-  claim if keeping is some(kept) and kept.due_places > 0 {
-    every panel in result {
-      any item in panel { kept.are_due[item] }
-    }
-  }
+  claim every panel in result { keeping.is_met_by(panel) }
 
   if remaining.size <= panel_size { return [copy remaining] }
 
   (items, shares) = draw(remaining, probabilities, panel_size + spare_sample, edit rng)
-  candidates = candidates_from(items.first_items(panel_size + spare_candidates), keeping)
+  candidates = keeping.candidates_from(items.first_items(panel_size + spare_candidates))
   views = List.filled_by(ways.size, at => View(ways[at], way_shares[at], items, candidates))
   sample = Sample { probabilities: shares, candidates, views }
 
-  // A kept item is the first candidate, and never leaves the first place.
-  first_free = if keeping is none { 0 } else { 1 }
-
-  // The first draft starts from the items that were drawn first, and the others start at random.
+  // The first draft starts from the items that were drawn first, and the others start at random. A
+  // kept item is the first candidate, and never leaves the first place.
   var lineup = List.filled_by(candidates.size, candidate => candidate), panels = List<List<Int>>()
   spec first_lineup = lineup
-  prove if keeping is some(kept) { sample.has_due(first_lineup, kept) }
+  prove if keeping.due_places > 0 { sample.has_due(first_lineup, keeping) }
   for draft in 0..count {
-    invariant panels.size <= draft
-    invariant sample.are_candidates(lineup)
-    invariant if keeping is some(kept) {
-      lineup[0] == 0 and every panel in panels { panel.has(kept.item) }
-    }
-
-    invariant if keeping is some(kept) and kept.due_places > 0 {
-      every panel in panels {
-        any item in panel { kept.are_due[item] }
-      }
-    }
-
-    invariant is_permutation(lineup, first_lineup)
-
+    invariant panels.size <= draft and every panel in panels { keeping.is_met_by(panel) }
+    invariant sample.are_candidates(lineup) and is_permutation(lineup, first_lineup)
     invariant lineup.size == candidates.size and has_no_repeats(lineup)
+    invariant if keeping.kept_places() > 0 { lineup[0] == 0 }
 
-    sample.improve(edit lineup, first_free, panel_size, keeping)
+    sample.improve(edit lineup, panel_size, keeping)
     panels.push_unique(sample.items_of(lineup[..panel_size]))
 
     // With one place to fill, this draft has tried every panel.
-    if panel_size - first_free == 1 { break }
-    rng.shuffle(edit lineup[first_free..])
+    if panel_size - keeping.kept_places() == 1 { break }
+    rng.shuffle(edit lineup[keeping.kept_places()..])
   }
 
   panels
-}
-
-// Returns the items to try for a panel. The kept one comes first, and it and the most due are
-// there whether or not they were drawn.
-fn candidates_from(drawn: [Int], keeping: Keeping?) -> List<Int> {
-  proved require has_no_repeats(drawn)
-  claim result.size >= drawn.size and has_no_repeats(result)
-  claim every item in result {
-    drawn.has(item) or keeping?.item == item or keeping?.most_due == item
-  }
-
-  claim if keeping is some(kept) {
-    result.size > 0 and result[0] == kept.item and result.has(kept.most_due)
-  }
-
-  kept = keeping else return copy drawn
-  var candidates = [kept.item] + drawn.filter(other => other != kept.item)
-  candidates.push_unique(kept.most_due)
-  candidates
 }
 
 fn View.new(way: Way, shares: [F64], items: [Int], candidates: [Int]) -> View {
@@ -185,45 +154,39 @@ fn draw(
 
 // The lineup holds every candidate, and its first few are the panel. This tries each of the others
 // in each free place on the panel, and keeps the swaps that help.
-fn Sample.improve(self, edit lineup: [Int], first_free: Size, panel_size: Size, keeping: Keeping?) {
-  proved require panel_size <= lineup.size and @are_candidates(lineup)
-  proved require @fits(keeping)
+fn Sample.improve(self, edit lineup: [Int], panel_size: Size, keeping: Keeping) {
+  proved require 1 < panel_size <= lineup.size and @are_candidates(lineup)
+  proved require are_items(@candidates, keeping.are_due.size)
   claim is_permutation(lineup, old lineup)
-  claim if keeping is some(kept)
-      and kept.due_places > 0
-      and first_free < panel_size
-      and @has_due(old lineup, kept) {
-    @has_due(lineup[..panel_size], kept)
+  claim if keeping.kept_places() > 0 { lineup[0] == (old lineup)[0] }
+  claim if keeping.due_places > 0 and @has_due(old lineup, keeping) {
+    @has_due(lineup[..panel_size], keeping)
   }
 
-  claim if 0 < first_free <= panel_size { lineup[0] == (old lineup)[0] }
-
   var best = @score(lineup[..panel_size], keeping)
-  for place in first_free..panel_size {
+  for place in keeping.kept_places()..panel_size {
     for spare in panel_size..lineup.size {
-      invariant if keeping is some(kept) and kept.due_places > 0 {
-        (best.0 > 0) == @has_due(lineup[..panel_size], kept)
-          and best.0 >= 0
-          and (best.0 > 0 or not @has_due(lineup[..spare], kept))
+      invariant if keeping.due_places > 0 {
+        (best.due_places_filled > 0) == @has_due(lineup[..panel_size], keeping)
+          and best.due_places_filled >= 0
+          and (best.due_places_filled > 0 or not @has_due(lineup[..spare], keeping))
       }
 
       lineup.swap(place, spare)
       score = @score(lineup[..panel_size], keeping)
-      if score > best { best = score } else { lineup.swap(place, spare) }
+      if score.beats(best) { best = score } else { lineup.swap(place, spare) }
     }
   }
 }
 
-// Filling the places that are meant for due items comes before telling more.
-fn Sample.score(self, panel: [Int], keeping: Keeping?) -> (Int, F64) {
-  proved require @are_candidates(panel) and @fits(keeping)
-  claim if keeping is some(kept) and kept.due_places > 0 {
-    result.0 >= 0 and (result.0 > 0) == @has_due(panel, kept)
+fn Sample.score(self, panel: [Int], keeping: Keeping) -> Score {
+  proved require @are_candidates(panel) and are_items(@candidates, keeping.are_due.size)
+  claim if keeping.due_places > 0 {
+    result.due_places_filled >= 0 and (result.due_places_filled > 0) == @has_due(panel, keeping)
   }
 
-  kept = keeping else return (0, @information(panel))
-  due = panel.count(candidate => kept.are_due[@candidates[candidate]])
-  (min(due, kept.due_places), @information(panel))
+  due = panel.count(candidate => keeping.are_due[@candidates[candidate]])
+  Score { due_places_filled: min(due, keeping.due_places), information: @information(panel) }
 }
 
 // Returns the items that these candidates stand for, in the collection's order.
@@ -281,10 +244,6 @@ spec fn can_draw(items: [Int], probabilities: [F64]) -> Bool {
 }
 
 spec fn Sample.are_candidates(self, lineup: [Int]) -> Bool { are_items(lineup, @candidates.size) }
-
-spec fn Sample.fits(self, keeping: Keeping?) -> Bool {
-  if keeping is some(kept) { are_items(@candidates, kept.are_due.size) }
-}
 
 spec fn Sample.has_due(self, lineup: [Int], keeping: Keeping) -> Bool {
   any candidate in lineup { keeping.are_due[@candidates[candidate]] }

@@ -55,6 +55,7 @@ proof fn variant_is_good_company(
   panel: [Int],
   items: [Int],
   last_seen: [Int],
+  keeping: Keeping,
   kept: Int,
   surprises: [Int],
 ) {
@@ -63,7 +64,7 @@ proof fn variant_is_good_company(
   require panel.has(kept), panel.size == search.options.panel_size
   require are_items(panel, surprises.size), are_items(last_seen, surprises.size)
   require are_items(search.remaining(), surprises.size)
-  require is_variant(items, panel, kept, search.remaining(), surprises)
+  require keeping.kept == kept, is_variant(items, panel, keeping, search.remaining(), surprises)
   require every seen in last_seen { search.ways[way].collection.distance(seen, kept) == 0.0 }
   require search.is_good_company(panel, kept, last_seen)
   claim search.is_good_company(items, kept, last_seen)

@@ -74,15 +74,15 @@ pub fn reject_then_carry_on(edit search: Search, items: [Int], steps: [Step]) {
   }
 
   search.reject(items)
-  kept = search.answers.size
+  answer_count = search.answers.size
   for step in steps {
-    invariant 0 < kept <= search.answers.size
-    invariant every item in items { search.answers[kept - 1].rejects(item) }
+    invariant 0 < answer_count <= search.answers.size
+    invariant every item in items { search.answers[answer_count - 1].rejects(item) }
 
     match step {
       :give(:picked(panel, closest)) => search.pick(panel, closest) catch _ { continue }
       :give(:rejected(others)) => search.reject(others) catch _ { continue }
-      :undo => if search.answers.size > kept { _ = search.undo() }
+      :undo => if search.answers.size > answer_count { _ = search.undo() }
     }
   }
 }

@@ -30,8 +30,8 @@ test "one pick costs an item a bounded share of its probability, in any search" 
     after = search.probabilities()
     expect after.sum().is_near(1.0, 1e-9) and search.warning() != :all_rejected
 
-    least_kept = 0.999_999 * person.slip_rate / F64(panel.items.size)
-    for item, probability in after { expect probability >= before[item] * least_kept }
+    least_share = 0.999_999 * person.slip_rate / F64(panel.items.size)
+    for item, probability in after { expect probability >= before[item] * least_share }
   }
 }
 
