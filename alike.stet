@@ -6,40 +6,29 @@ import ./keeping { Keeping }
 import ./lists { are_items, has_no_repeats }
 import ./ways { Way }
 
-// Whether a panel's items and those that the person saw last are alike in all of these ways. So a
-// crowd may fill every other panel, and is still quick to go through.
-pub fn is_crowded(ways: [Way], panel: [Int], last_seen: [Int]) -> Bool {
-  proved require every way in ways {
-    are_items(panel, way.collection.size) and are_items(last_seen, way.collection.size)
-  }
+// Whether a panel's items and those that the person saw last are all alike in this way. So a crowd
+// may fill every other panel, and is still quick to go through.
+pub fn is_crowded(way: Way, panel: [Int], last_seen: [Int]) -> Bool {
+  proved require are_items(panel, way.collection.size) and are_items(last_seen, way.collection.size)
+  claim result == (are_alike(way, panel, panel) and are_alike(way, last_seen, panel))
 
-  claim result == (are_alike(ways, panel, panel) and are_alike(ways, last_seen, panel))
-
-  panel.all(item => is_like_all(ways, item, panel))
-    and last_seen.all(item => is_like_all(ways, item, panel))
+  panel.all(item => is_like_all(way, item, panel))
+    and last_seen.all(item => is_like_all(way, item, panel))
 }
 
-// Gives the least likely item's place on a crowded panel to the likeliest item that differs. It
-// returns none if the panel isn't crowded, or no item differs.
+// Gives the least likely item's place on a panel to the likeliest item that differs from those that
+// stay, in any of these ways. It returns none if no item does.
 pub fn with_outsider(
   ways: [Way],
   panel: [Int],
-  last_seen: [Int],
   keeping: Keeping,
   remaining: [Int],
   surprises: [Int],
 ) -> List<Int>? {
   proved require every way in ways { way.collection.size == surprises.size }
-  proved require are_items(last_seen, surprises.size) and are_items(remaining, surprises.size)
+  proved require are_items(remaining, surprises.size)
   proved require has_no_repeats(panel) and every item in panel { remaining.has(item) }
   claim if result is some(items) { is_variant(items, panel, keeping, remaining, surprises) }
-  claim if result is not none and keeping.kept is some(item) and panel.has(item) {
-    every way in ways {
-      every seen in last_seen { way.collection.distance(seen, item) == 0.0 }
-    }
-  }
-
-  if not is_crowded(ways, panel, last_seen) { return none }
 
   leaving = try least_likely(panel, keeping, surprises)
   staying = without(panel, leaving)
@@ -73,10 +62,14 @@ fn likeliest_outsider(ways: [Way], crowd: [Int], remaining: [Int], surprises: [I
   proved require every way in ways { way.collection.size == surprises.size }
   proved require are_items(crowd, surprises.size) and are_items(remaining, surprises.size)
   claim if result is some(outsider) {
-    remaining.has(outsider) and any item in crowd { not is_like(ways, outsider, item) }
+    remaining.has(outsider) and any way in ways {
+      any item in crowd { not is_like(way, outsider, item) }
+    }
   }
 
-  remaining.filter(item => not is_like_all(ways, item, crowd)).min_by(item => surprises[item])
+  remaining
+    .filter(item => ways.any(way => not is_like_all(way, item, crowd)))
+    .min_by(item => surprises[item])
 }
 
 fn without(items: [Int], leaving: Int) -> List<Int> {
@@ -100,16 +93,13 @@ fn with_item(items: [Int], extra: Int) -> List<Int> {
   (items + [extra]).sorted()
 }
 
-fn is_like_all(ways: [Way], item: Int, others: [Int]) -> Bool {
-  proved require every way in ways {
-    way.collection.has(item) and are_items(others, way.collection.size)
-  }
+fn is_like_all(way: Way, item: Int, others: [Int]) -> Bool {
+  proved require way.collection.has(item) and are_items(others, way.collection.size)
+  claim result == every other in others { is_like(way, item, other) }
 
-  claim result == every other in others { is_like(ways, item, other) }
-
-  others.all(other => ways.all(way => {
+  others.all(other => {
     way.collection.distance(item, other) == 0.0 and way.collection.distance(other, item) == 0.0
-  }))
+  })
 }
 
 // Whether these items could be offered in place of a panel. They have its kept item, and unless
@@ -135,14 +125,12 @@ pub spec fn is_variant(
     }
 }
 
-spec fn are_alike(ways: [Way], items: [Int], others: [Int]) -> Bool {
+spec fn are_alike(way: Way, items: [Int], others: [Int]) -> Bool {
   every item in items {
-    every other in others { is_like(ways, item, other) }
+    every other in others { is_like(way, item, other) }
   }
 }
 
-spec fn is_like(ways: [Way], a: Int, b: Int) -> Bool {
-  every way in ways {
-    way.collection.distance(a, b) == 0.0 and way.collection.distance(b, a) == 0.0
-  }
+spec fn is_like(way: Way, a: Int, b: Int) -> Bool {
+  way.collection.distance(a, b) == 0.0 and way.collection.distance(b, a) == 0.0
 }

@@ -1,5 +1,9 @@
 // Helps someone find an item they can't describe, by showing a few candidates at a time and
 // learning from which one they say is closest.
+//
+// This file has the calls that users make. choosing.stet lists the steps by which a panel is
+// chosen, history.stet reads the answers for it, terms.stet defines the words that the claims use,
+// and lemmas.stet has the rules that compare searches.
 
 pub module
 
@@ -413,7 +417,7 @@ pub fn Search.next_panel(self) -> Panel? {
       and every other in @considered_panels() { other.information <= panel.information }
   }
 
-  @considered_panels().max_by(panel => panel.information)
+  @choice()?.offered
 }
 
 // Returns the panels that `next_panel` chooses among.
@@ -426,34 +430,7 @@ pub fn Search.considered_panels(self) -> List<Panel> {
     identical(panel.information, @information(panel.items, @probabilities(), @way_shares()))
   }
 
-  remaining = @remaining()
-  if remaining.is_empty() { return [] }
-
-  probabilities = @probabilities()
-  way_shares = @way_shares()
-  last_seen = @last_seen()
-  keeping = @keeping(remaining, last_seen)
-  var rng = random.stream(@options.seed, @answers.size)
-  proposed = drafts.propose(
-    @ways,
-    remaining,
-    probabilities,
-    way_shares,
-    keeping,
-    @options.panel_size,
-    @options.drafts,
-    edit rng,
-  )
-
-  panels = proposed.map(items => Panel {
-    items,
-    information: @information(items, probabilities, way_shares),
-  })
-
-  prove every items in proposed { @has_kept_item(items) }
-  best = panels.max_by(panel => panel.information) else never
-  items = @varied(best.items, last_seen, keeping, remaining) else return panels
-  [Panel { items, information: @information(items, probabilities, way_shares) }]
+  @choice()?.considered else []
 }
 
 // Returns how much the answer to a panel of your own would be expected to tell the search about

@@ -51,7 +51,6 @@ pub proof fn ties_are_kept(search: Search, a: Int, b: Int) {
 // On a panel of two, an outsider only takes the likely item's place when that isn't needed.
 proof fn variant_is_good_company(
   search: Search,
-  way: Int,
   panel: [Int],
   items: [Int],
   last_seen: [Int],
@@ -59,13 +58,16 @@ proof fn variant_is_good_company(
   kept: Int,
   surprises: [Int],
 ) {
-  require 0 <= way < search.ways.size, surprises.size == search.collection.size
+  require surprises.size == search.collection.size
   require every item, surprise in surprises { surprise == search.surprise(item) }
   require panel.has(kept), panel.size == search.options.panel_size
   require are_items(panel, surprises.size), are_items(last_seen, surprises.size)
   require are_items(search.remaining(), surprises.size)
   require keeping.kept == kept, is_variant(items, panel, keeping, search.remaining(), surprises)
-  require every seen in last_seen { search.ways[way].collection.distance(seen, kept) == 0.0 }
+  require any way in search.ways {
+    every seen in last_seen { way.collection.distance(seen, kept) == 0.0 }
+  }
+
   require search.is_good_company(panel, kept, last_seen)
   claim search.is_good_company(items, kept, last_seen)
 
