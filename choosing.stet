@@ -166,24 +166,7 @@ fn Search.information(self, panel: [Int], probabilities: [F64], way_shares: [Lis
   proved require are_probabilities(probabilities)
   proved require are_items(panel, @collection.size)
 
-  var forecast = Forecast(panel.size)
-  var chances = List.filled(panel.size, 0.0), mixed = List.filled(panel.size, 0.0)
-  for wanted, probability in probabilities {
-    if probability == 0.0 { continue }
-
-    // Mixing would give the same for one way, but more slowly.
-    if @ways is [way] {
-      way.person.fill_chances(edit mixed, way.collection, panel, wanted)
-    } else {
-      mixed.fill(0.0)
-      for at, way in @ways {
-        way.person.fill_chances(edit chances, way.collection, panel, wanted)
-        mix_in(edit mixed, way_shares[at][wanted], chances)
-      }
-    }
-
-    forecast.add(probability, mixed)
-  }
-
-  forecast.information()
+  panel_information(panel.size, probabilities, @ways, way_shares, (edit chances, way, wanted) => {
+    way.person.fill_chances(edit chances, way.collection, panel, wanted)
+  })
 }

@@ -17,7 +17,7 @@ import ./bounds { most_mean_bits, pair_reach_bits }
 import ./collection
 import ./drafts
 import ./evidence { Evidence, is_slip_at_worst }
-import ./information { Forecast, mix_in }
+import ./information { panel_information }
 import ./keeping { Keeping }
 import ./lists { are_items, are_probabilities, has_no_repeats }
 import ./person

@@ -2,7 +2,7 @@
 // on a large collection, and leaves the exact comparison to its caller.
 
 import random { Rng }
-import ./information { Forecast, mix_in }
+import ./information { panel_information }
 import ./keeping { Keeping }
 import ./lists { are_items, are_probabilities, has_no_repeats }
 import ./person { Person }
@@ -22,16 +22,17 @@ type Sample {
 
   // There's one of these for each way.
   views: List<View>,
+
+  // For each way and each item, the probability of that way if that item is wanted.
+  way_shares: List<List<F64>>,
 }
   claim are_probabilities(@probabilities)
+  claim @way_shares.size == @views.size and are_shares(@way_shares, @probabilities.size)
   claim every view in @views { view.fits(@probabilities.size, @candidates.size) }
 
 // How a sample looks to someone who judges in one way.
 type View {
   person: Person,
-
-  // For each item, the probability of this way if that item is wanted.
-  shares: List<F64>,
 
   // For each item, how far each candidate is from it.
   distances: List<List<F64>>,
@@ -77,8 +78,12 @@ pub fn propose(
 
   (items, shares) = draw(remaining, probabilities, panel_size + spare_sample, edit rng)
   candidates = keeping.candidates_from(items.first_items(panel_size + spare_candidates))
-  views = List.filled_by(ways.size, at => View(ways[at], way_shares[at], items, candidates))
-  sample = Sample { probabilities: shares, candidates, views }
+  sample = Sample {
+    probabilities: shares,
+    candidates,
+    views: ways.map(way => View(way, items, candidates)),
+    way_shares: way_shares.map(row => items.map(item => row[item])),
+  }
 
   // The first draft starts from the items that were drawn first, and the others start at random. A
   // kept item is the first candidate, and never leaves the first place.
@@ -102,15 +107,13 @@ pub fn propose(
   panels
 }
 
-fn View.new(way: Way, shares: [F64], items: [Int], candidates: [Int]) -> View {
-  proved require shares.size == way.collection.size and are_probabilities(shares)
+fn View.new(way: Way, items: [Int], candidates: [Int]) -> View {
   proved require are_items(items, way.collection.size)
   proved require are_items(candidates, way.collection.size)
   claim result.fits(items.size, candidates.size)
 
   View {
     person: way.person,
-    shares: items.map(item => shares[item]),
     distances: items.map(wanted => candidates.map(shown => way.collection.distance(wanted, shown))),
   }
 }
@@ -202,24 +205,9 @@ fn Sample.items_of(self, panel: [Int]) -> List<Int> {
 fn Sample.information(self, panel: [Int]) -> F64 {
   proved require @are_candidates(panel)
 
-  var forecast = Forecast(panel.size)
-  var chances = List.filled(panel.size, 0.0), mixed = List.filled(panel.size, 0.0)
-  for row, probability in @probabilities {
-    // Mixing would give the same for one way, but more slowly.
-    if @views is [view] {
-      view.fill_chances(edit mixed, panel, row)
-    } else {
-      mixed.fill(0.0)
-      for view in @views {
-        view.fill_chances(edit chances, panel, row)
-        mix_in(edit mixed, view.shares[row], chances)
-      }
-    }
-
-    forecast.add(probability, mixed)
-  }
-
-  forecast.information()
+  panel_information(panel.size, @probabilities, @views, @way_shares, (edit chances, view, row) => {
+    view.fill_chances(edit chances, panel, row)
+  })
 }
 
 // Fills in the chance that each candidate on a panel is picked by someone who wants a row's item.
@@ -250,10 +238,7 @@ spec fn Sample.has_due(self, lineup: [Int], keeping: Keeping) -> Bool {
 }
 
 spec fn View.fits(self, item_count: Int, candidate_count: Int) -> Bool {
-  @shares.size == item_count
-    and are_probabilities(@shares)
-    and @distances.size == item_count
-    and every row in @distances {
-      row.size == candidate_count and every distance in row { distance >= 0.0 }
-    }
+  @distances.size == item_count and every row in @distances {
+    row.size == candidate_count and every distance in row { distance >= 0.0 }
+  }
 }

@@ -2,11 +2,48 @@
 
 import ./bounds { most_chance }
 import ./floats
+import ./lists { are_probabilities }
+import ./tallies { are_shares }
 
 pub type Bits = F64 where it >= 0.0
 
+// Returns a panel's expected information. Each item that may be wanted has a probability, and a
+// share of it for each way. `fill_chances` gives the chance of each pick, for one way and one such
+// item.
+pub inline fn panel_information<W>(
+  panel_size: Size,
+  probabilities: [F64],
+  ways: [W],
+  way_shares: [List<F64>],
+  fill_chances: fn(edit [F64], W, Int),
+) -> Bits {
+  proved require are_probabilities(probabilities)
+  proved require way_shares.size == ways.size and are_shares(way_shares, probabilities.size)
+
+  var forecast = Forecast(panel_size)
+  var chances = List.filled(panel_size, 0.0), mixed = List.filled(panel_size, 0.0)
+  for wanted, probability in probabilities {
+    if probability == 0.0 { continue }
+
+    // Mixing would give the same for one way, but more slowly.
+    if ways is [way] {
+      fill_chances(edit mixed, way, wanted)
+    } else {
+      mixed.fill(0.0)
+      for at, way in ways {
+        fill_chances(edit chances, way, wanted)
+        mix_in(edit mixed, way_shares[at][wanted], chances)
+      }
+    }
+
+    forecast.add(probability, mixed)
+  }
+
+  forecast.information()
+}
+
 // A forecast of the answer to one panel, built up from each item that may be wanted.
-pub type Forecast {
+type Forecast {
   // The chance of each pick, over all of those items.
   picks: List<F64>,
 
@@ -18,16 +55,16 @@ pub type Forecast {
   claim every pick in @picks { 0.0 <= pick <= 1e35 }
   claim -1e58 <= @noise <= 1e58
 
-pub fn Forecast.new(panel_size: Size) -> Forecast {
+fn Forecast.new(panel_size: Size) -> Forecast {
   claim result.panel_size() == panel_size
 
   Forecast { picks: List.filled(panel_size, 0.0) }
 }
 
-pub fn Forecast.panel_size(self) -> Size { @picks.size }
+fn Forecast.panel_size(self) -> Size { @picks.size }
 
 // Adds an item that's wanted with this probability, and leads to each pick with these chances.
-pub fn Forecast.add(edit self, probability: F64, chances: [F64]) {
+fn Forecast.add(edit self, probability: F64, chances: [F64]) {
   require chances.size == @panel_size()
   proved require 0.0 <= probability <= 1.0
   proved require are_bounded(chances)
@@ -40,7 +77,7 @@ pub fn Forecast.add(edit self, probability: F64, chances: [F64]) {
 
 // Adds one way's part to the chances of each pick from someone who wants a given item. The ways are
 // mixed before a forecast sees them, so an answer that only tells them apart counts as noise.
-pub inline fn mix_in(edit mixed: [F64], share: F64, chances: [F64]) {
+inline fn mix_in(edit mixed: [F64], share: F64, chances: [F64]) {
   require mixed.size == chances.size
   proved require are_bounded(mixed) and 0.0 <= share <= 1.0
   proved require every chance in chances { 0.0 <= chance <= most_chance }
@@ -52,7 +89,7 @@ pub inline fn mix_in(edit mixed: [F64], share: F64, chances: [F64]) {
 // Returns the mutual information between the answer and the wanted item, once the probabilities
 // that were added come to 1. It's highest when the picks are evenly divided, and each item clearly
 // leads to one of them.
-pub fn Forecast.information(self) -> Bits {
+fn Forecast.information(self) -> Bits {
   bits = entropy(@picks) - @noise
   if bits < 0.0 { 0.0 } else { bits }  // Rounding can take a useless panel just below 0.
 }
@@ -73,6 +110,6 @@ fn entropy(chances: [F64]) -> F64 {
 }
 
 // A mix of chances is at most 1, but for rounding. The proofs only need a limit like Forecast's.
-pub spec fn are_bounded(chances: [F64]) -> Bool {
+spec fn are_bounded(chances: [F64]) -> Bool {
   every chance in chances { 0.0 <= chance <= 1e17 }
 }
