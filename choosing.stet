@@ -112,7 +112,7 @@ fn Search.uncrowded(
   for ways in @ways_to_differ_in(are_crowded, keeping, remaining) {
     items = with_outsider(ways, panel, keeping, remaining, surprises) else continue
     if keeping.kept is some(kept) {
-      proof variant_is_good_company(self, panel, items, last_seen, keeping, kept, surprises)
+      proof variant_has_likely_companion(self, panel, items, last_seen, keeping, kept, surprises)
     }
 
     return items

@@ -49,7 +49,7 @@ pub proof fn ties_are_kept(search: Search, a: Int, b: Int) {
 }
 
 // On a panel of two, an outsider only takes the likely item's place when that isn't needed.
-proof fn variant_is_good_company(
+proof fn variant_has_likely_companion(
   search: Search,
   panel: [Int],
   items: [Int],
@@ -68,8 +68,8 @@ proof fn variant_is_good_company(
     every seen in last_seen { way.collection.distance(seen, kept) == 0.0 }
   }
 
-  require search.is_good_company(panel, kept, last_seen)
-  claim search.is_good_company(items, kept, last_seen)
+  require search.has_likely_companion_for(panel, kept, last_seen)
+  claim search.has_likely_companion_for(items, kept, last_seen)
 
   // A program that imports the package can't prove the claim without these steps.
   if search.needs_likely_item(kept, last_seen) {

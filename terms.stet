@@ -100,21 +100,26 @@ pub spec fn Search.has_kept_item(self, panel: [Int]) -> Bool {
   }
 }
 
-// Whether a panel shows a likely item beside the kept one, if it has to.
+// Whether a panel shows a likely *companion*, which is an item beside the kept one, if it has to.
 pub spec fn Search.has_likely_companion(self, panel: [Int], last_seen: [Int]) -> Bool {
   every kept: Int {
-    if @keeps(kept) and @remaining().size > 1 { @is_good_company(panel, kept, last_seen) }
+    if @keeps(kept) and @remaining().size > 1 { @has_likely_companion_for(panel, kept, last_seen) }
   }
 }
 
-pub spec fn Search.is_good_company(self, panel: [Int], kept: Int, last_seen: [Int]) -> Bool {
+spec fn Search.has_likely_companion_for(self, panel: [Int], kept: Int, last_seen: [Int]) -> Bool {
   if @needs_likely_item(kept, last_seen) {
     any item in panel { item != kept and @is_likely(item, kept) }
   }
 }
 
-// A panel of two needs one if the person has just seen an unlikely item, unless what they saw was
-// all like the kept item in some way. A larger panel always does.
+// This is an older name for the same rule, which is only here for importers.
+pub spec fn Search.is_good_company(self, panel: [Int], kept: Int, last_seen: [Int]) -> Bool {
+  @has_likely_companion_for(panel, kept, last_seen)
+}
+
+// A panel of two needs a likely companion if the person has just seen an unlikely item, unless what
+// they saw was all like the kept item in some way. A larger panel always does.
 pub spec fn Search.needs_likely_item(self, kept: Int, last_seen: [Int]) -> Bool {
   @options.panel_size > 2
     or ((any seen in last_seen { not @is_likely(seen, kept) }) and every way in @ways {
