@@ -16,8 +16,8 @@ pub fn is_crowded(way: Way, panel: [Int], last_seen: [Int]) -> Bool {
     and last_seen.all(item => is_like_all(way, item, panel))
 }
 
-// Gives the least likely item's place on a panel to the likeliest item that differs from those that
-// stay, in any of these ways. It returns none if no item does.
+// Gives the least likely item's place on a crowded panel to the likeliest item that differs from
+// those that stay, in any of these ways. It returns none if no item does.
 pub fn with_outsider(
   ways: [Way],
   panel: [Int],
@@ -28,6 +28,7 @@ pub fn with_outsider(
   proved require every way in ways { way.collection.size == surprises.size }
   proved require are_items(remaining, surprises.size)
   proved require has_no_repeats(panel) and every item in panel { remaining.has(item) }
+  proved require every way in ways { are_alike(way, panel, panel) }
   claim if result is some(items) { is_variant(items, panel, keeping, remaining, surprises) }
 
   leaving = try least_likely(panel, keeping, surprises)

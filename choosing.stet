@@ -131,7 +131,9 @@ fn Search.ways_to_differ_in(
 ) -> List<List<Way>> {
   proved require are_crowded.size == @ways.size and are_items(remaining, @collection.size)
   claim every ways in result {
-    every way in ways { way.collection.size == @collection.size }
+    every way in ways {
+      any at, listed in @ways { are_crowded[at] and identical(way, listed) }
+    }
   }
 
   var sets = List<List<Way>>()
