@@ -168,7 +168,5 @@ fn Search.information(self, panel: [Int], probabilities: [F64], way_shares: [Lis
   proved require are_probabilities(probabilities)
   proved require are_items(panel, @collection.size)
 
-  panel_information(panel.size, probabilities, @ways, way_shares, (edit chances, way, wanted) => {
-    way.person.fill_chances(edit chances, way.collection, panel, wanted)
-  })
+  panel_information(panel, probabilities, @ways.map(way => View.of_collection(way)), way_shares)
 }

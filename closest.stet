@@ -22,6 +22,7 @@ import ./keeping { Keeping }
 import ./lists { are_items, are_probabilities, has_no_repeats }
 import ./person
 import ./tallies { Tally }
+import ./views { View }
 import ./ways { are_usable, check_ways, start_of, starting_surprises }
 import ./weights { surprise_of_mean, units_per_bit }
 

@@ -5,8 +5,8 @@ import random { Rng }
 import ./information { panel_information }
 import ./keeping { Keeping }
 import ./lists { are_items, are_probabilities, has_no_repeats }
-import ./person { Person }
 import ./tallies { are_shares }
+import ./views { View }
 import ./ways { Way }
 
 // How many items are tried for a panel, and how many it's judged on, beyond the panel's own size.
@@ -29,14 +29,6 @@ type Sample {
   claim are_probabilities(@probabilities)
   claim @way_shares.size == @views.size and are_shares(@way_shares, @probabilities.size)
   claim every view in @views { view.fits(@probabilities.size, @candidates.size) }
-
-// How a sample looks to someone who judges in one way.
-type View {
-  person: Person,
-
-  // For each item, how far each candidate is from it.
-  distances: List<List<F64>>,
-}
 
 // How good a draft is.
 type Score { due_places_filled: Int, information: F64 }
@@ -81,7 +73,7 @@ pub fn propose(
   sample = Sample {
     probabilities: shares,
     candidates,
-    views: ways.map(way => View(way, items, candidates)),
+    views: ways.map(way => View.of_sample(way, items, candidates)),
     way_shares: way_shares.map(row => items.map(item => row[item])),
   }
 
@@ -105,17 +97,6 @@ pub fn propose(
   }
 
   panels
-}
-
-fn View.new(way: Way, items: [Int], candidates: [Int]) -> View {
-  proved require are_items(items, way.collection.size)
-  proved require are_items(candidates, way.collection.size)
-  claim result.fits(items.size, candidates.size)
-
-  View {
-    person: way.person,
-    distances: items.map(wanted => candidates.map(shown => way.collection.distance(wanted, shown))),
-  }
 }
 
 // Draws different items, favoring the likely ones, and returns them with the share of the
@@ -189,7 +170,8 @@ fn Sample.score(self, panel: [Int], keeping: Keeping) -> Score {
   }
 
   due = panel.count(candidate => keeping.are_due[@candidates[candidate]])
-  Score { due_places_filled: min(due, keeping.due_places), information: @information(panel) }
+  information = panel_information(panel, @probabilities, @views, @way_shares)
+  Score { due_places_filled: min(due, keeping.due_places), information }
 }
 
 // Returns the items that these candidates stand for, in the collection's order.
@@ -200,22 +182,6 @@ fn Sample.items_of(self, panel: [Int]) -> List<Int> {
   claim every candidate in panel { result.has(@candidates[candidate]) }
 
   panel.map(candidate => @candidates[candidate]).sorted()
-}
-
-fn Sample.information(self, panel: [Int]) -> F64 {
-  proved require @are_candidates(panel)
-
-  panel_information(panel.size, @probabilities, @views, @way_shares, (edit chances, view, row) => {
-    view.fill_chances(edit chances, panel, row)
-  })
-}
-
-// Fills in the chance that each candidate on a panel is picked by someone who wants a row's item.
-inline fn View.fill_chances(self, edit chances: [F64], panel: [Int], row: Int) {
-  distances = @distances[row]
-  for place, candidate in panel { chances[place] = distances[candidate] }
-
-  @person.distances_to_chances(edit chances)
 }
 
 // Whether each chosen item is one of these, and none is chosen twice.
@@ -235,10 +201,4 @@ spec fn Sample.are_candidates(self, lineup: [Int]) -> Bool { are_items(lineup, @
 
 spec fn Sample.has_due(self, lineup: [Int], keeping: Keeping) -> Bool {
   any candidate in lineup { keeping.are_due[@candidates[candidate]] }
-}
-
-spec fn View.fits(self, item_count: Int, candidate_count: Int) -> Bool {
-  @distances.size == item_count and every row in @distances {
-    row.size == candidate_count and every distance in row { distance >= 0.0 }
-  }
 }

@@ -4,35 +4,39 @@ import ./bounds { most_chance }
 import ./floats
 import ./lists { are_probabilities }
 import ./tallies { are_shares }
+import ./views { View }
 
 pub type Bits = F64 where it >= 0.0
 
-// Returns a panel's expected information. Each item that may be wanted has a probability, and a
-// share of it for each way. `fill_chances` gives the chance of each pick, for one way and one such
-// item.
-pub inline fn panel_information<W>(
-  panel_size: Size,
+// Returns a panel's expected information. Each item that may be wanted has a probability, and each
+// way has a view of the items, and a share of each one's probability.
+//
+// This is the hot loop of a search. It and its helpers are inline because that's measurably faster.
+pub inline fn panel_information(
+  panel: [Int],
   probabilities: [F64],
-  ways: [W],
+  views: [View],
   way_shares: [List<F64>],
-  fill_chances: fn(edit [F64], W, Int),
 ) -> Bits {
   proved require are_probabilities(probabilities)
-  proved require way_shares.size == ways.size and are_shares(way_shares, probabilities.size)
+  proved require way_shares.size == views.size and are_shares(way_shares, probabilities.size)
+  proved require every view in views {
+    every wanted in 0..probabilities.size { view.covers(panel, wanted) }
+  }
 
-  var forecast = Forecast(panel_size)
-  var chances = List.filled(panel_size, 0.0), mixed = List.filled(panel_size, 0.0)
+  var forecast = Forecast(panel.size)
+  var chances = List.filled(panel.size, 0.0), mixed = List.filled(panel.size, 0.0)
   for wanted, probability in probabilities {
     if probability == 0.0 { continue }
 
     // Mixing would give the same for one way, but more slowly.
-    if ways is [way] {
-      fill_chances(edit mixed, way, wanted)
+    if views is [view] {
+      view.fill_chances(edit mixed, panel, wanted)
     } else {
       mixed.fill(0.0)
-      for at, way in ways {
-        fill_chances(edit chances, way, wanted)
-        mix_in(edit mixed, way_shares[at][wanted], chances)
+      for way, view in views {
+        view.fill_chances(edit chances, panel, wanted)
+        mix_in(edit mixed, way_shares[way][wanted], chances)
       }
     }
 
@@ -64,7 +68,7 @@ fn Forecast.new(panel_size: Size) -> Forecast {
 fn Forecast.panel_size(self) -> Size { @picks.size }
 
 // Adds an item that's wanted with this probability, and leads to each pick with these chances.
-fn Forecast.add(edit self, probability: F64, chances: [F64]) {
+inline fn Forecast.add(edit self, probability: F64, chances: [F64]) {
   require chances.size == @panel_size()
   proved require 0.0 <= probability <= 1.0
   proved require are_bounded(chances)
@@ -94,7 +98,7 @@ fn Forecast.information(self) -> Bits {
   if bits < 0.0 { 0.0 } else { bits }  // Rounding can take a useless panel just below 0.
 }
 
-fn entropy(chances: [F64]) -> F64 {
+inline fn entropy(chances: [F64]) -> F64 {
   proved require every chance in chances { 0.0 <= chance <= 1e35 }
   claim -1e56 <= result <= 1e56
   claim if are_bounded(chances) { -1e41 <= result <= 1e41 }

@@ -1,0 +1,67 @@
+// How some items look to someone who judges in one way. A view of the whole collection works out
+// each distance when it's needed. A view of a sample stores them, since drafting reads each many
+// times.
+
+import ./collection { Collection }
+import ./lists { are_items }
+import ./person { Person }
+import ./ways { Way }
+
+pub type View { person: Person, distances: Distances }
+
+// A sample has a row for each item that may be wanted, and a column for each that may be shown.
+type Distances = whole(Collection) | sample(List<List<F64>>)
+
+pub fn View.of_collection(way: Way) -> View {
+  claim result.fits(way.collection.size, way.collection.size)
+
+  View { person: way.person, distances: :whole(way.collection) }
+}
+
+// In this view, a wanted item is known by its position in `items`, and one that's shown by its
+// position in `candidates`.
+pub fn View.of_sample(way: Way, items: [Int], candidates: [Int]) -> View {
+  proved require are_items(items, way.collection.size)
+  proved require are_items(candidates, way.collection.size)
+  claim result.fits(items.size, candidates.size)
+
+  rows = items.map(wanted => candidates.map(shown => way.collection.distance(wanted, shown)))
+  View { person: way.person, distances: :sample(rows) }
+}
+
+// Fills in the chance that each of a panel's items is picked by someone who wants this item.
+pub inline fn View.fill_chances(self, edit chances: [F64], panel: [Int], wanted: Int) {
+  require chances.size == panel.size
+  proved require @covers(panel, wanted)
+  claim @person.allows_slips(chances)
+
+  match @distances {
+    :whole(collection) => @person.fill_chances(edit chances, collection, panel, wanted)
+    :sample(rows) => {
+      row = rows[wanted]
+      for place, shown in panel { chances[place] = row[shown] }
+
+      @person.distances_to_chances(edit chances)
+    }
+  }
+}
+
+// Whether this has a distance from each of so many items to each of so many candidates.
+pub spec fn View.fits(self, item_count: Int, candidate_count: Int) -> Bool {
+  match @distances {
+    :whole(collection) => collection.size == item_count and collection.size == candidate_count
+    :sample(rows) => rows.size == item_count and every row in rows {
+      row.size == candidate_count and every distance in row { distance >= 0.0 }
+    }
+  }
+}
+
+// Whether this has the distance from the wanted item to each of a panel's.
+pub spec fn View.covers(self, panel: [Int], wanted: Int) -> Bool {
+  match @distances {
+    :whole(collection) => 0 <= wanted < collection.size and are_items(panel, collection.size)
+    :sample(rows) => 0 <= wanted < rows.size
+      and are_items(panel, rows[wanted].size)
+      and every distance in rows[wanted] { distance >= 0.0 }
+  }
+}
