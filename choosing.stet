@@ -32,9 +32,10 @@ fn Search.choice(self) -> Choice? {
   remaining = @remaining()
   if remaining.is_empty() { return none }
 
-  (probabilities, way_shares) = (@probabilities(), @way_shares())
+  surprises = @surprises()
+  (probabilities, way_shares) = (weights.probabilities(surprises, remaining), @way_shares())
   last_seen = @last_seen()
-  keeping = @keeping(remaining, last_seen)
+  keeping = @keeping(remaining, surprises, last_seen)
 
   var rng = random.stream(@options.seed, @answers.size)
   proposed = drafts.propose(
@@ -55,7 +56,7 @@ fn Search.choice(self) -> Choice? {
   })
 
   best = panels.max_by(panel => panel.information) else never
-  if @uncrowded(best.items, last_seen, keeping, remaining) is some(items) {
+  if @uncrowded(best.items, last_seen, keeping, remaining, surprises) is some(items) {
     offered = Panel { items, information: @information(items, probabilities, way_shares) }
     return Choice { offered, considered: [offered] }
   }
@@ -64,8 +65,9 @@ fn Search.choice(self) -> Choice? {
 }
 
 // Returns the kept item, if there is one, and what the panels need beside it.
-fn Search.keeping(self, remaining: [Int], last_seen: [Int]) -> Keeping {
-  proved require remaining == @remaining() and are_items(last_seen, @collection.size)
+fn Search.keeping(self, remaining: [Int], surprises: [Int], last_seen: [Int]) -> Keeping {
+  proved require remaining == @remaining() and surprises == @surprises()
+  proved require are_items(last_seen, @collection.size)
   claim result.fits(remaining, @collection.size)
   claim every item: Int { (result.kept == item) == @keeps(item) }
   claim if result.kept is some(kept) {
@@ -82,7 +84,7 @@ fn Search.keeping(self, remaining: [Int], last_seen: [Int]) -> Keeping {
 
   kept = @kept_item(remaining) else return Keeping.nothing(@collection.size)
   prove remaining.size < 2 or remaining[0] != kept or remaining[1] != kept
-  Keeping.of(kept, remaining, @surprises(), @times_shown(), last_seen, @options.panel_size)
+  Keeping.of(kept, remaining, surprises, @times_shown(), last_seen, @options.panel_size)
 }
 
 // Returns a panel to offer in place of a crowded one. It's none if this one isn't crowded, or no
@@ -93,8 +95,10 @@ fn Search.uncrowded(
   last_seen: [Int],
   keeping: Keeping,
   remaining: [Int],
+  surprises: [Int],
 ) -> List<Int>? {
-  proved require remaining == @remaining() and are_items(last_seen, @collection.size)
+  proved require remaining == @remaining() and surprises == @surprises()
+  proved require are_items(last_seen, @collection.size)
   proved require @may_offer(panel)
     and @has_kept_item(panel)
     and @has_likely_companion(panel, last_seen)
@@ -108,7 +112,6 @@ fn Search.uncrowded(
   are_crowded = @ways.map(way => is_crowded(way, panel, last_seen))
   if not are_crowded.has(true) { return none }
 
-  surprises = @surprises()
   for ways in @ways_to_differ_in(are_crowded, keeping, remaining) {
     items = with_outsider(ways, panel, keeping, remaining, surprises) else continue
     if keeping.kept is some(kept) {

@@ -50,7 +50,9 @@ fn Search.last_seen(self) -> List<Int> {
   for answer in @answers {
     match answer {
       :picked(panel, _) => {
-        seen = panel
+        // This reuses the list, where an assignment would make a new one for each pick.
+        seen.clear()
+        seen.extend(panel)
         mark(edit was_named, panel)
       }
       :rejected(items) => {
