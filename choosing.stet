@@ -25,7 +25,7 @@ fn Search.choice(self) -> Choice? {
       @may_offer(panel.items)
         and @has_kept_item(panel.items)
         and @has_likely_companion(panel.items, @last_seen())
-        and identical(panel.information, @information(panel.items, @probabilities(), @way_shares()))
+        and identical(panel.information, panel_information(panel.items, @probabilities(), @views()))
     }
   }
 
@@ -33,16 +33,15 @@ fn Search.choice(self) -> Choice? {
   if remaining.is_empty() { return none }
 
   surprises = @surprises()
-  (probabilities, way_shares) = (weights.probabilities(surprises, remaining), @way_shares())
+  (probabilities, views) = (weights.probabilities(surprises, remaining), @views())
   last_seen = @last_seen()
   keeping = @keeping(remaining, surprises, last_seen)
 
   var rng = random.stream(@options.seed, @answers.size)
   proposed = drafts.propose(
-    @ways,
     remaining,
     probabilities,
-    way_shares,
+    views,
     keeping,
     @options.panel_size,
     @options.drafts,
@@ -52,12 +51,12 @@ fn Search.choice(self) -> Choice? {
   prove every items in proposed { @has_kept_item(items) }
   panels = proposed.map(items => Panel {
     items,
-    information: @information(items, probabilities, way_shares),
+    information: panel_information(items, probabilities, views),
   })
 
   best = panels.max_by(panel => panel.information) else never
   if @uncrowded(best.items, last_seen, keeping, remaining, surprises) is some(items) {
-    offered = Panel { items, information: @information(items, probabilities, way_shares) }
+    offered = Panel { items, information: panel_information(items, probabilities, views) }
     return Choice { offered, considered: [offered] }
   }
 
@@ -163,13 +162,14 @@ fn Search.likeliest_way(self, items: [Int]) -> Int? {
   tallies.way_surprises(@tallies, @collection.size, items).find_min_by(surprise => surprise)
 }
 
-fn Search.way_shares(self) -> List<List<F64>> { tallies.way_shares(@tallies, @collection.size) }
+// Returns each way's view of the whole collection.
+fn Search.views(self) -> List<View> {
+  claim every view in result { view.fits(@collection.size, @collection.size) }
 
-fn Search.information(self, panel: [Int], probabilities: [F64], way_shares: [List<F64>]) -> Bits {
-  proved require way_shares.size == @ways.size and tallies.are_shares(way_shares, @collection.size)
-  proved require probabilities.size == @collection.size
-  proved require are_probabilities(probabilities)
-  proved require are_items(panel, @collection.size)
+  var views = List<View>()
+  for way, shares in take tallies.way_shares(@tallies, @collection.size) {
+    views.push(View(@ways[way], shares))
+  }
 
-  panel_information(panel, probabilities, @ways.map(way => View.of_collection(way)), way_shares)
+  views
 }

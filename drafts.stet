@@ -5,9 +5,7 @@ import random { Rng }
 import ./information { panel_information }
 import ./keeping { Keeping }
 import ./lists { are_items, are_probabilities, has_no_repeats }
-import ./tallies { are_shares }
 import ./views { View }
-import ./ways { Way }
 
 // How many items are tried for a panel, and how many it's judged on, beyond the panel's own size.
 const spare_candidates = 48
@@ -22,12 +20,8 @@ type Sample {
 
   // There's one of these for each way.
   views: List<View>,
-
-  // For each way and each item, the probability of that way if that item is wanted.
-  way_shares: List<List<F64>>,
 }
   claim are_probabilities(@probabilities)
-  claim @way_shares.size == @views.size and are_shares(@way_shares, @probabilities.size)
   claim every view in @views { view.fits(@probabilities.size, @candidates.size) }
 
 // How good a draft is.
@@ -45,10 +39,9 @@ fn Score.beats(self, other: Score) -> Bool {
 // Returns up to `count` different panels of the remaining items, each in the collection's order,
 // and each with what keeping needs.
 pub fn propose(
-  ways: [Way],
   remaining: [Int],
   probabilities: [F64],
-  way_shares: [List<F64>],
+  views: [View],
   keeping: Keeping,
   panel_size: Size,
   count: Size,
@@ -56,8 +49,7 @@ pub fn propose(
 ) -> List<List<Int>> {
   proved require can_draw(remaining, probabilities)
   proved require keeping.fits(remaining, probabilities.size) and panel_size > 1
-  proved require ways.size > 0 and every way in ways { way.collection.size == probabilities.size }
-  proved require way_shares.size == ways.size and are_shares(way_shares, probabilities.size)
+  proved require every view in views { view.fits(probabilities.size, probabilities.size) }
   claim result.size <= max(count, 1)
   claim if count > 0 { result.size > 0 }
   claim every panel in result {
@@ -73,8 +65,7 @@ pub fn propose(
   sample = Sample {
     probabilities: shares,
     candidates,
-    views: ways.map(way => View.of_sample(way, items, candidates)),
-    way_shares: way_shares.map(row => items.map(item => row[item])),
+    views: views.map(view => view.sampled(items, candidates)),
   }
 
   // The first draft starts from the items that were drawn first, and the others start at random. A
@@ -170,7 +161,7 @@ fn Sample.score(self, panel: [Int], keeping: Keeping) -> Score {
   }
 
   due = panel.count(candidate => keeping.are_due[@candidates[candidate]])
-  information = panel_information(panel, @probabilities, @views, @way_shares)
+  information = panel_information(panel, @probabilities, @views)
   Score { due_places_filled: min(due, keeping.due_places), information }
 }
 

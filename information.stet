@@ -3,25 +3,20 @@
 import ./bounds { most_chance }
 import ./floats
 import ./lists { are_probabilities }
-import ./tallies { are_shares }
 import ./views { View }
 
 pub type Bits = F64 where it >= 0.0
 
-// Returns a panel's expected information. Each item that may be wanted has a probability, and each
-// way has a view of the items, and a share of each one's probability.
+// Returns a panel's expected information, given each item's probability and each way's view of
+// them.
 //
 // This is the hot loop of a search. It and its helpers are inline because that's measurably faster.
-pub inline fn panel_information(
-  panel: [Int],
-  probabilities: [F64],
-  views: [View],
-  way_shares: [List<F64>],
-) -> Bits {
+pub inline fn panel_information(panel: [Int], probabilities: [F64], views: [View]) -> Bits {
   proved require are_probabilities(probabilities)
-  proved require way_shares.size == views.size and are_shares(way_shares, probabilities.size)
   proved require every view in views {
-    every wanted in 0..probabilities.size { view.covers(panel, wanted) }
+    view.shares.size == probabilities.size
+      and are_probabilities(view.shares)
+      and every wanted in 0..probabilities.size { view.covers(panel, wanted) }
   }
 
   var forecast = Forecast(panel.size)
@@ -34,9 +29,9 @@ pub inline fn panel_information(
       view.fill_chances(edit mixed, panel, wanted)
     } else {
       mixed.fill(0.0)
-      for way, view in views {
+      for view in views {
         view.fill_chances(edit chances, panel, wanted)
-        mix_in(edit mixed, way_shares[way][wanted], chances)
+        mix_in(edit mixed, view.shares[wanted], chances)
       }
     }
 

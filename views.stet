@@ -3,30 +3,41 @@
 // times.
 
 import ./collection { Collection }
-import ./lists { are_items }
+import ./lists { are_items, are_probabilities }
 import ./person { Person }
 import ./ways { Way }
 
-pub type View { person: Person, distances: Distances }
+pub type View {
+  person: Person,
+
+  // For each item, the probability of this way if that item is wanted.
+  pub readonly shares: List<F64>,
+  distances: Distances,
+}
 
 // A sample has a row for each item that may be wanted, and a column for each that may be shown.
 type Distances = whole(Collection) | sample(List<List<F64>>)
 
-pub fn View.of_collection(way: Way) -> View {
+pub fn View.new(way: Way, take shares: List<F64>) -> View {
+  proved require shares.size == way.collection.size and are_probabilities(shares)
   claim result.fits(way.collection.size, way.collection.size)
 
-  View { person: way.person, distances: :whole(way.collection) }
+  View { person: way.person, shares, distances: :whole(way.collection) }
 }
 
-// In this view, a wanted item is known by its position in `items`, and one that's shown by its
-// position in `candidates`.
-pub fn View.of_sample(way: Way, items: [Int], candidates: [Int]) -> View {
-  proved require are_items(items, way.collection.size)
-  proved require are_items(candidates, way.collection.size)
+// Returns a view in which a wanted item is known by its position in `items`, and one that's shown
+// by its position in `candidates`.
+pub fn View.sampled(self, items: [Int], candidates: [Int]) -> View {
+  proved require @fits(@shares.size, @shares.size)
+  proved require are_items(items, @shares.size) and are_items(candidates, @shares.size)
   claim result.fits(items.size, candidates.size)
 
-  rows = items.map(wanted => candidates.map(shown => way.collection.distance(wanted, shown)))
-  View { person: way.person, distances: :sample(rows) }
+  rows = items.map(wanted => match @distances {
+    :whole(collection) => candidates.map(shown => collection.distance(wanted, shown))
+    :sample(all_rows) => candidates.map(shown => all_rows[wanted][shown])
+  })
+
+  View { person: @person, shares: items.map(item => @shares[item]), distances: :sample(rows) }
 }
 
 // Fills in the chance that each of a panel's items is picked by someone who wants this item.
@@ -48,7 +59,7 @@ pub inline fn View.fill_chances(self, edit chances: [F64], panel: [Int], wanted:
 
 // Whether this has a distance from each of so many items to each of so many candidates.
 pub spec fn View.fits(self, item_count: Int, candidate_count: Int) -> Bool {
-  match @distances {
+  @shares.size == item_count and are_probabilities(@shares) and match @distances {
     :whole(collection) => collection.size == item_count and collection.size == candidate_count
     :sample(rows) => rows.size == item_count and every row in rows {
       row.size == candidate_count and every distance in row { distance >= 0.0 }
