@@ -25,7 +25,7 @@ fn Search.choice(self) -> Choice? {
       @may_offer(panel.items)
         and @has_kept_item(panel.items)
         and @has_likely_companion(panel.items, @last_seen())
-        and identical(panel.information, panel_information(panel.items, @probabilities(), @views()))
+        and identical(panel.information, @information(panel.items, @probabilities(), @views()))
     }
   }
 
@@ -49,14 +49,12 @@ fn Search.choice(self) -> Choice? {
   )
 
   prove every items in proposed { @has_kept_item(items) }
-  panels = proposed.map(items => Panel {
-    items,
-    information: panel_information(items, probabilities, views),
-  })
+  panels =
+    proposed.map(items => Panel { items, information: @information(items, probabilities, views) })
 
   best = panels.max_by(panel => panel.information) else never
   if @uncrowded(best.items, last_seen, keeping, remaining, surprises) is some(items) {
-    offered = Panel { items, information: panel_information(items, probabilities, views) }
+    offered = Panel { items, information: @information(items, probabilities, views) }
     return Choice { offered, considered: [offered] }
   }
 
@@ -65,7 +63,7 @@ fn Search.choice(self) -> Choice? {
 
 // Returns the kept item, if there is one, and what the panels need beside it.
 fn Search.keeping(self, remaining: [Int], surprises: [Int], last_seen: [Int]) -> Keeping {
-  proved require remaining == @remaining() and surprises == @surprises()
+  proved require remaining == @remaining() and @are_surprises(surprises)
   proved require are_items(last_seen, @collection.size)
   claim result.fits(remaining, @collection.size)
   claim every item: Int { (result.kept == item) == @keeps(item) }
@@ -96,7 +94,7 @@ fn Search.uncrowded(
   remaining: [Int],
   surprises: [Int],
 ) -> List<Int>? {
-  proved require remaining == @remaining() and surprises == @surprises()
+  proved require remaining == @remaining() and @are_surprises(surprises)
   proved require are_items(last_seen, @collection.size)
   proved require @may_offer(panel)
     and @has_kept_item(panel)
@@ -164,6 +162,7 @@ fn Search.likeliest_way(self, items: [Int]) -> Int? {
 
 // Returns each way's view of the whole collection.
 fn Search.views(self) -> List<View> {
+  claim result.size == @ways.size
   claim every view in result { view.fits(@collection.size, @collection.size) }
 
   var views = List<View>()
@@ -172,4 +171,15 @@ fn Search.views(self) -> List<View> {
   }
 
   views
+}
+
+// Claims call this, since the proof that every call ends doesn't go through if they call the inline
+// function.
+fn Search.information(self, panel: [Int], probabilities: [F64], views: [View]) -> Bits {
+  proved require views.size == @ways.size
+  proved require every view in views { view.fits(@collection.size, @collection.size) }
+  proved require probabilities.size == @collection.size and are_probabilities(probabilities)
+  proved require are_items(panel, @collection.size)
+
+  panel_information(panel, probabilities, views)
 }

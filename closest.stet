@@ -19,7 +19,7 @@ import ./drafts
 import ./evidence { Evidence, is_slip_at_worst }
 import ./information { panel_information }
 import ./keeping { Keeping }
-import ./lists { are_items, has_no_repeats }
+import ./lists { are_items, are_probabilities, has_no_repeats }
 import ./person
 import ./tallies { Tally }
 import ./views { View }
@@ -303,8 +303,7 @@ pub fn Search.probabilities(self) -> List<F64> {
 }
 
 fn Search.surprises(self) -> List<Int> {
-  claim result.size == @collection.size
-  claim every item, surprise in result { surprise >= 0 and surprise == @surprise(item) }
+  claim @are_surprises(result)
   claim every item, surprise in result {
     any way in 0..@ways.size { @pair_surprise(way, item) <= surprise }
   }
@@ -428,7 +427,7 @@ pub fn Search.considered_panels(self) -> List<Panel> {
   claim every panel in result { @has_kept_item(panel.items) }
   claim every panel in result { @has_likely_companion(panel.items, @last_seen()) }
   claim every panel in result {
-    identical(panel.information, panel_information(panel.items, @probabilities(), @views()))
+    identical(panel.information, @information(panel.items, @probabilities(), @views()))
   }
 
   @choice()?.considered else []
@@ -438,5 +437,5 @@ pub fn Search.considered_panels(self) -> List<Panel> {
 // which item is wanted. What it would only tell about the way doesn't count.
 pub fn Search.expected_information(self, panel: [Int]) -> Bits fails BadAnswer {
   check_panel(@collection, panel)
-  panel_information(panel, @probabilities(), @views())
+  @information(panel, @probabilities(), @views())
 }

@@ -58,8 +58,7 @@ proof fn variant_has_likely_companion(
   kept: Int,
   surprises: [Int],
 ) {
-  require surprises.size == search.collection.size
-  require every item, surprise in surprises { surprise == search.surprise(item) }
+  require search.are_surprises(surprises)
   require panel.has(kept), panel.size == search.options.panel_size
   require are_items(panel, surprises.size), are_items(last_seen, surprises.size)
   require are_items(search.remaining(), surprises.size)

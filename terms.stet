@@ -46,6 +46,11 @@ pub spec fn Search.surprise(self, item: Int) -> Int {
   surprise_of_mean(tallies.pairs_of_item(@tallies, item))
 }
 
+spec fn Search.are_surprises(self, surprises: [Int]) -> Bool {
+  surprises.size == @collection.size
+    and every item, surprise in surprises { surprise >= 0 and surprise == @surprise(item) }
+}
+
 // Whether the picks favor one item over another, or they tie and it's the earlier.
 pub spec fn Search.ranks_above(self, item: Int, other: Int) -> Bool {
   @surprise(item) < @surprise(other) or (@surprise(item) == @surprise(other) and item < other)
