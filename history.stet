@@ -34,7 +34,8 @@ fn Search.times_shown(self) -> List<Size> {
         count <= at + if panel[..place].has(other) { 1 } else { 0 }
       }
 
-      counts[item] += 1
+      // A `+= 1` would be let off its proof, and importers would be told of an unproved guard.
+      counts[item] = counts[item] + 1
     }
   }
 

@@ -9,7 +9,8 @@ trap 'rm -rf "$program"' EXIT
 cd "$program"
 
 stet new . tool empty
-stet add "$package" local/closest
+stet add "$package" local/closest > added.txt 2>&1 || { cat added.txt; exit 1; }
+if grep unproved added.txt; then exit 1; fi
 rm -f src/main.tests
 
 # Prints one of the examples in README.md, counting from 1.
