@@ -15,10 +15,14 @@
 ## Other rules that a user would notice
 - Picking an item doesn't say that it's the one, showing an item doesn't say that it isn't, and rejecting an item doesn't count against its neighbors.
 - A pick may name an item that was rejected. It counts in favor of that item's neighbors, and it replaces the pick before it, so nothing is kept.
+- The guesser that the warning compares an item with wants either that same item or, just as likely, one drawn evenly from the whole collection, rejected items included.
+- Beside a kept item, a panel of 2 has a likely item if I've just seen an unlikely one, unless all that I saw was like the kept item in some way. A place that the drafts have no likely item for is open to any item.
+- When a place goes to an item that differs from a panel of alike ones, that's the only panel considered.
 - Every call of `reject` that succeeds is one answer to undo, even if its list is empty or its items were already out.
 - What I saw last is taken from my answers: the latest pick's panel, unless a later rejection has items that no earlier answer named, and then it's those. Only a pick's panel counts as a turn for its items.
 - A panel lists its items in the collection's order, and its size has no upper limit.
 - Favorites that tie come in the collection's order, but items that only look tied, because both are too unlikely for a float, keep their true order.
 - Items that tie under every way stay tied, and items whose weights differ by under 5 parts in 10^8 may tie too. A way that fell far behind can catch up exactly.
+- A list of one way gives exactly a plain search's answers. Only the ratios of the starting weights matter, and each way's `person` is used in place of the options'.
 - A refused list of ways names the first way at fault, and its size if both that and its starting weight are wrong.
 - Features that differ by less than about 1e-297 may be compared only roughly, or not at all.
