@@ -63,14 +63,20 @@ fn likeliest_outsider(ways: [Way], crowd: [Int], remaining: [Int], surprises: [I
   proved require every way in ways { way.collection.size == surprises.size }
   proved require are_items(crowd, surprises.size) and are_items(remaining, surprises.size)
   claim if result is some(outsider) {
-    remaining.has(outsider) and any way in ways {
-      any item in crowd { not is_like(way, outsider, item) }
-    }
+    remaining.has(outsider) and is_outsider(ways, outsider, crowd)
   }
 
-  remaining
-    .filter(item => ways.any(way => not is_like_all(way, item, crowd)))
-    .min_by(item => surprises[item])
+  remaining.filter(item => differs(ways, item, crowd)).min_by(item => surprises[item])
+}
+
+fn differs(ways: [Way], item: Int, crowd: [Int]) -> Bool {
+  proved require every way in ways {
+    way.collection.has(item) and are_items(crowd, way.collection.size)
+  }
+
+  claim result == is_outsider(ways, item, crowd)
+
+  ways.any(way => not is_like_all(way, item, crowd))
 }
 
 fn without(items: [Int], leaving: Int) -> List<Int> {
@@ -124,6 +130,12 @@ pub spec fn is_variant(
         }
       }
     }
+}
+
+spec fn is_outsider(ways: [Way], item: Int, crowd: [Int]) -> Bool {
+  any way in ways {
+    any other in crowd { not is_like(way, item, other) }
+  }
 }
 
 spec fn are_alike(way: Way, items: [Int], others: [Int]) -> Bool {

@@ -2,7 +2,7 @@
 // on a large collection, and leaves the exact comparison to its caller.
 
 import random { Rng }
-import ./information { panel_information }
+import ./information { Bits, panel_information }
 import ./keeping { Keeping }
 import ./lists { are_items, are_probabilities, has_no_repeats }
 import ./views { View }
@@ -25,7 +25,7 @@ type Sample {
   claim every view in @views { view.fits(@probabilities.size, @candidates.size) }
 
 // How good a draft is.
-type Score { due_places_filled: Int, information: F64 }
+type Score { due_places_filled: Int, information: Bits }
 
 // Filling the places that are meant for due items comes before telling more.
 fn Score.beats(self, other: Score) -> Bool {
@@ -160,9 +160,20 @@ fn Sample.score(self, panel: [Int], keeping: Keeping) -> Score {
     result.due_places_filled >= 0 and (result.due_places_filled > 0) == @has_due(panel, keeping)
   }
 
-  due = panel.count(candidate => keeping.are_due[@candidates[candidate]])
-  information = panel_information(panel, @probabilities, @views)
-  Score { due_places_filled: min(due, keeping.due_places), information }
+  Score { due_places_filled: @due_places_filled(panel, keeping), information: @information(panel) }
+}
+
+fn Sample.due_places_filled(self, panel: [Int], keeping: Keeping) -> Int {
+  proved require @are_candidates(panel) and are_items(@candidates, keeping.are_due.size)
+  claim if keeping.due_places > 0 { result >= 0 and (result > 0) == @has_due(panel, keeping) }
+
+  min(panel.count(candidate => keeping.are_due[@candidates[candidate]]), keeping.due_places)
+}
+
+fn Sample.information(self, panel: [Int]) -> Bits {
+  proved require @are_candidates(panel)
+
+  panel_information(panel, @probabilities, @views)
 }
 
 // Returns the items that these candidates stand for, in the collection's order.
