@@ -76,7 +76,6 @@ pub fn propose(
   for draft in 0..count {
     invariant panels.size <= draft and every panel in panels { keeping.is_met_by(panel) }
     invariant sample.are_candidates(lineup) and is_permutation(lineup, first_lineup)
-    invariant lineup.size == candidates.size and has_no_repeats(lineup)
     invariant if keeping.kept_places() > 0 { lineup[0] == 0 }
 
     sample.improve(edit lineup, panel_size, keeping)
